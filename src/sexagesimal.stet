@@ -1,5 +1,6 @@
 // Angles as catalogs write them, such as 12h 34m 56.7s and -05d 23m 28s. They're held as integers,
 // so that printing one never rounds it.
+part proofs/sexagesimal
 
 pub table Unit | mark: Ascii | per_turn: Int {
   hours        | 'h'         | 24
@@ -82,28 +83,72 @@ pub fn parse(text: [u8]) -> Angle {
   Angle { unit, micros: if is_negative { -micros } else { micros } }
 }
 
-// Writes a decimal point and as few digits as are exact, or nothing for 0.
-fn fraction_text(millionths: Int) -> Text {
-  require 0 <= millionths < million
+// Writes the digits after a decimal point, without trailing zeros.
+fn millionths_text(millionths: Int) -> Text {
+  require 0 < millionths < million
+  claim 1 <= result.size <= 6 and is_digits(result)
+  claim parse_millionths(result) == millionths
 
-  if millionths == 0 { return "" }
   var digits = millionths, places = 6
   while digits % 10 == 0 {
+    invariant 1 <= places <= 6 and 0 < digits < 10.power(places)
+    invariant digits * 10.power(6 - places) == millionths
+    decreases places
+
     digits /= 10
     places -= 1
   }
 
-  ".{digits.zero_pad(places)}"
+  proof number_reads_back(digits, places)
+  digits.zero_pad(places)
+}
+
+fn Field.text(self) -> Text {
+  claim spells(result, self)
+
+  whole = @whole.zero_pad(2)
+  proof number_reads_back(@whole, 2)
+  if @millionths == 0 { return whole }
+  fraction = millionths_text(@millionths)
+  proof cut_join(whole, '.', fraction)
+  "{whole}.{fraction}"
+}
+
+fn Angle.fields(self) -> Fields {
+  size = @micros.abs()
+  Fields {
+    units: Field { whole: size / micros_per_unit },
+    minutes: Field { whole: size / micros_per_minute % 60 },
+    seconds: Field { whole: size / million % 60, millionths: size % million },
+  }
 }
 
 pub fn Angle.text(self) -> Text {
+  // A printed angle reads back as the same angle.
+  claim parse(result) == self
+
   sign = if @micros < 0 { "-" } else if @unit is :degrees { "+" } else { "" }
-  size = @micros.abs()
-  units = (size / micros_per_unit).zero_pad(2)
-  minutes = (size / micros_per_minute % 60).zero_pad(2)
-  seconds = (size / million % 60).zero_pad(2)
-  "{sign}{units}{Char(@unit.mark)} {minutes}m {seconds}{fraction_text(size % million)}s"
+  fields = @fields()
+  units = fields.units.text()
+  minutes = fields.minutes.text()
+  seconds = fields.seconds.text()
+  text = "{sign}{units}{Char(@unit.mark)} {minutes}m {seconds}s"
+  proof parses_full_form(text, sign, @unit, units, minutes, seconds, fields)
+  text
 }
 
 // Returns the angle as a fraction of a full turn.
 pub fn Angle.turns(self) -> F64 { F64(@micros) / F64(@unit.per_turn * micros_per_unit) }
+
+spec fn is_digits(text: [u8]) -> Bool {
+  every byte in text { '0' <= byte <= '9' }
+}
+
+spec fn is_number(text: [u8]) -> Bool {
+  text.size > 0 and every byte in text { '0' <= byte <= '9' or byte == '.' }
+}
+
+// Whether `text` is one of the ways to write `field`.
+spec fn spells(text: [u8], field: Field) -> Bool {
+  text.size <= Size.max_items() and is_number(text) and parse_field(text) == field
+}
