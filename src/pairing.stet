@@ -1,0 +1,62 @@
+// Decides whether two sightings are fit to align on.
+import ./degrees { Arc }
+import ./mount { Mount, Readings }
+import ./sky { Direction, Position }
+
+pub data Sighting { position: Position, readings: Readings, time: Moment }
+
+pub fn Sighting.direction(self) -> Direction { @position.direction_at(@time) }
+
+// The separations that are allowed, including both ends.
+pub data Band { min: Arc, max: Arc } where 0 < min <= max < 180
+
+pub data Separations {
+  catalog: Arc,
+  // The catalog's, after the sky has turned between the sightings. Perfect sightings measure this.
+  expected: Arc,
+  measured: Arc,
+}
+
+// The first two hold the catalog separation, the next two the expected one.
+pub type Refusal =
+  | too_close(Arc)
+  | too_opposite(Arc)
+  | too_close_as_sighted(Arc)
+  | too_opposite_as_sighted(Arc)
+  | readings_in_line
+
+pub fn Separations.of(mount: Mount, first: Sighting, second: Sighting) -> Separations {
+  Separations {
+    catalog: sky.separation(
+      first.position.catalog_direction(),
+      second.position.catalog_direction(),
+    ),
+    expected: sky.separation(first.direction(), second.direction()),
+    measured: sky.separation(mount.direction(first.readings), mount.direction(second.readings)),
+  }
+}
+
+pub fn Separations.refusal(self, band: Band) -> Refusal? {
+  claim (result is none)
+    == (band.min <= @catalog <= band.max
+      and band.min <= @expected <= band.max
+      and 0 < @measured < 180)
+
+  if @catalog < band.min { return :too_close(@catalog) }
+  if @catalog > band.max { return :too_opposite(@catalog) }
+  if @expected < band.min { return :too_close_as_sighted(@expected) }
+  if @expected > band.max { return :too_opposite_as_sighted(@expected) }
+  if @measured == 0 or @measured == 180 { return :readings_in_line }
+  none
+}
+
+// Returns how far off the measured separation is, if that calls for a warning.
+pub fn Separations.mismatch_over(self, tolerance: Arc) -> Arc? {
+  claim (result is none) == (@expected - tolerance <= @measured <= @expected + tolerance)
+  claim if result is some(mismatch) {
+    @measured == @expected + mismatch or @measured == @expected - mismatch
+  }
+
+  mismatch = max(@measured, @expected) - min(@measured, @expected)
+  if mismatch > tolerance { mismatch } else { none }
+}

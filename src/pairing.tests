@@ -1,0 +1,49 @@
+import ./encoder { Encoder }
+import ./helpers { moment, position }
+import ./mount { Axis }
+
+const band = Band { min: 20, max: 160 }
+const in_degrees = Axis { encoder: Encoder { counts_per_turn: 360 } }
+
+// The first star is at 0h on the equator, and is sighted with both readings 0.
+fn separations(right_ascension: Str, later: Duration, pan: Int) -> Separations {
+  time = moment("2000-01-01T20:00:00Z")
+  Separations.of(
+    Mount { pan: in_degrees, tilt: in_degrees },
+    Sighting { position: position("0h", "0d"), readings: Readings { pan: 0, tilt: 0 }, time },
+    Sighting {
+      position: position(right_ascension, "0d"),
+      readings: Readings { pan, tilt: 0 },
+      time: time + later,
+    },
+  )
+}
+
+test "the expected separation allows for the sky's turn" {
+  expect separations("6h", 1h, 75) == Separations { catalog: 90, expected: 74.9589, measured: 75 }
+  expect separations("6h", 0s - 1h, 75).expected == 105.0411
+}
+
+test "the band includes its ends" {
+  expect separations(each("20d", "160d", "200d", "340d"), 0s, 90).refusal(band) is none
+  expect separations("19.9999d", 0s, 90).refusal(band) == :too_close(19.9999)
+  expect separations("160.0001d", 0s, 90).refusal(band) == :too_opposite(160.0001)
+}
+
+test "the same star twice is refused, however far it has moved" {
+  expect separations("0h", 4h, 60).refusal(band) == :too_close(0)
+}
+
+test "a pair is refused if the sky's turn takes it out of the band" {
+  expect separations("2h", 1h, 15).refusal(band) == :too_close_as_sighted(14.9589)
+  expect separations("14h", 1h, 165).refusal(band) == :too_opposite_as_sighted(165.0411)
+}
+
+test "readings along one line are refused" {
+  expect separations("6h", 0s, each(0, 180)).refusal(band) == :readings_in_line
+}
+
+test "a mismatch has to be more than the tolerance, either way" {
+  expect separations(each("89.5d", "90.5d"), 0s, 90).mismatch_over(0.5) is none
+  expect separations(each("89.4999d", "90.5001d"), 0s, 90).mismatch_over(0.5) == 0.5001
+}
