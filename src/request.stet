@@ -1,0 +1,104 @@
+// Reads the lines that the user types:
+//
+//     star OBJECT PAN TILT TIME
+//     goto OBJECT TIME
+import time
+import ./mount { Axis, Mount, Readings }
+import ./sexagesimal
+import ./sky { Position }
+import ./stars
+
+// `label` is the star's name, or else the coordinates as they were understood.
+pub data Object { label: Text, position: Position }
+
+pub type Request = star(Object, Readings, Moment) | goto(Object, Moment)
+
+pub data Invalid { message: Text }
+
+const star_form = "star OBJECT PAN TILT TIME"
+const goto_form = "goto OBJECT TIME"
+
+// What coordinates have in place of plain letters, when they're pasted from a catalog.
+const symbols: [(Str, Str); 6] = [
+  ("°", "d"),
+  ("'", "m"),
+  ("′", "m"),
+  ("\"", "s"),
+  ("\u{2033}", "s"),
+  ("−", "-"),
+]
+
+// Returns none for a line that's blank or only a comment.
+pub fn parse(line: [u8], mount: Mount, now: Moment) -> Request? {
+  text = line.cut('#').0.utf8() else fail Invalid { message: "the line isn't UTF-8" }
+  words = text.words().list()
+  verb = try words.first()
+  last = words.size - 1
+  match verb {
+    "star" => {
+      if words.size < 5 { fail Invalid { message: "expected {star_form}" } }
+      when = parse_time(words[last], now)
+      pan = parse_reading(words[last - 2], "pan", mount.pan)
+      tilt = parse_reading(words[last - 1], "tilt", mount.tilt)
+      :star(parse_object(words[1..last - 2]), Readings { pan, tilt }, when)
+    }
+    "goto" => {
+      if words.size < 3 { fail Invalid { message: "expected {goto_form}" } }
+      when = parse_time(words[last], now)
+      :goto(parse_object(words[1..last]), when)
+    }
+    else => fail Invalid { message: "expected {star_form}, or {goto_form}" }
+  }
+}
+
+fn parse_time(word: Str, now: Moment) -> Moment {
+  if word == "now" { return now }
+  time.parse(word) else fail Invalid {
+    message: "the line has to end with now, or a time such as 2027-01-07T21:30:00+01:00",
+  }
+}
+
+fn parse_reading(word: Str, name: Str, axis: Axis) -> Int {
+  claim if succeeds { axis.encoder.can_show(result) }
+
+  if word.to_int() is some(count) and axis.encoder.can_show(count) { return count }
+  highest = axis.encoder.counts_per_turn - 1
+  fail Invalid {
+    message: "the {name} reading is {word}, and has to be a count from 0 to {highest}",
+  }
+}
+
+fn parse_object(words: [Str]) -> Object {
+  text = words.join(" ")
+  if text[0].is_letter() {
+    star = stars.find(text) else fail Invalid {
+      message: "{text} isn't a star that `twostar stars` lists, so give its coordinates",
+    }
+
+    return Object { label: star.title, position: star.position() }
+  }
+
+  position = parse_coordinates(text)
+  Object { label: position.text(), position }
+}
+
+fn not_coordinates() -> Invalid {
+  Invalid { message: "expected a star's name, or coordinates such as 05h 35m 17.3s -05d 23m 28s" }
+}
+
+fn parse_coordinates(typed: Str) -> Position {
+  var text: Text = typed
+  for (symbol, plain) in symbols { text = text.replace(symbol, plain) }
+
+  // The declination starts at the last word that has degrees in it.
+  words = text.words().list()
+  split = words.find_last_where(word => word.has('d')) else fail not_coordinates()
+  if split == 0 { fail not_coordinates() }
+  right_ascension = parse_angle(words[..split].join(" ").trim_suffix(","))
+  declination = parse_angle(words[split..].join(" "))
+  Position(right_ascension, declination) catch problem { fail Invalid { message: problem.message } }
+}
+
+fn parse_angle(text: Str) -> sexagesimal.Angle {
+  sexagesimal.parse(text) catch problem { fail Invalid { message: "{text}: {problem.message}" } }
+}

@@ -1,0 +1,72 @@
+import ./encoder { Encoder }
+import ./helpers { moment, position }
+
+const uneven = Mount {
+  pan: Axis { encoder: Encoder { counts_per_turn: 10_000 } },
+  tilt: Axis { encoder: Encoder { counts_per_turn: 4096 } },
+}
+
+fn now() -> Moment { moment("2027-01-07T20:00:00Z") }
+
+// Describes the request, or gives the message that refuses it.
+fn understood(line: [u8]) -> Text {
+  request = parse(line, uneven, now()) catch invalid { return invalid.message }
+  match request else return "nothing" {
+    :star(object, readings, when) => "{object.label}|{readings.pan}|{readings.tilt}|{when - now()}"
+    :goto(object, when) => "{object.label}|{when - now()}"
+  }
+}
+
+test "a star is given by name or by coordinates" {
+  expect understood("star kaus  australis 9999 0 now") == "Kaus Australis|9999|0|0s"
+  expect understood("\tstar 5h35m17.3s -5d23m28s 1 4095 2027-01-07T21:00:30+01:00 # M42")
+    == "05h 35m 17.3s -05d 23m 28s|1|4095|30s"
+}
+
+test "coordinates may be written in several ways" {
+  written =
+    each("5h 30m -5d 15m", "5.5h, -5.25d", "05h 30m 00s −05° 15′ 00\u{2033}", "5h30m -5°15'0\"")
+  expect parse("goto {written} now", uneven, now()) == :goto(
+    Object { label: "05h 30m 00s -05d 15m 00s", position: position("5.5h", "-5.25d") },
+    now(),
+  )
+  expect understood("goto 82.5d 5d now") == "+82d 30m 00s +05d 00m 00s|0s"
+}
+
+test "blank lines and comments ask for nothing" {
+  expect understood(each("", "  ", "# goto Vega now")) == "nothing"
+}
+
+test "a reading has to be one that its encoder can show" {
+  pan = each("-1", "10000", "1.5", "99999999999999999999")
+  expect understood("star Vega {pan} 0 now")
+    == "the pan reading is {pan}, and has to be a count from 0 to 9999"
+  expect understood("star Vega 0 4096 now")
+    == "the tilt reading is 4096, and has to be a count from 0 to 4095"
+}
+
+test "a time needs its date and its offset" {
+  expect understood(each("goto Vega 21:00", "goto Vega 2027-01-07T21:00:00", "goto 5h 5d"))
+    .starts_with("the line has to end with now")
+}
+
+test "other mistakes say what's wrong" {
+  expect understood("slew Vega now") == "expected star OBJECT PAN TILT TIME, or goto OBJECT TIME"
+  expect understood("star Vega 1 now") == "expected star OBJECT PAN TILT TIME"
+  expect understood("goto Vega") == "expected goto OBJECT TIME"
+  expect understood("goto M42 now").starts_with("M42 isn't a star")
+  expect understood(each("goto 5h 3m now", "goto 5d now")).starts_with("expected a star's name")
+  expect understood("goto 5h 60m 1d now") == "5h 60m: minutes and seconds have to be under 60"
+  expect understood("goto 5h 91d now").starts_with("a declination has to be")
+  expect understood("goto 5h - 5d now").starts_with("5h -: expected an angle")
+  expect understood([0xff]) == "the line isn't UTF-8"
+}
+
+test "the label of an object reads back as the same object" (
+  a: sexagesimal.Angle,
+  b: sexagesimal.Angle,
+) {
+  place = Position(a, b) catch _ { return }
+  expect parse("goto {place.text()} now", uneven, now())
+    == :goto(Object { label: place.text(), position: place }, now())
+}
