@@ -50,7 +50,7 @@ fn Alignment.in_mount_frame(self, toward: Direction) -> Direction {
 
 // Returns the side on which the nearer alignment star was sighted. The two sides may differ, and
 // each star has to get its own readings back.
-pub fn Alignment.side_for(self, toward: Direction) -> Side {
+fn Alignment.side_for(self, toward: Direction) -> Side {
   is_first_nearer =
     sky.separation(toward, @first.direction()) <= sky.separation(toward, @second.direction())
   @mount.side(if is_first_nearer { @first.readings } else { @second.readings })
@@ -61,6 +61,14 @@ pub fn Alignment.goto(self, position: Position, time: Moment) -> Pose {
 
   toward = position.direction_at(time)
   @mount.pose(@in_mount_frame(toward), @side_for(toward))
+}
+
+// Like `goto`, but from the other side.
+pub fn Alignment.flipped_goto(self, position: Position, time: Moment) -> Pose {
+  claim @mount.has_nearest_counts(result)
+
+  toward = position.direction_at(time)
+  @mount.pose(@in_mount_frame(toward), @side_for(toward).other())
 }
 
 fn Alignment.error_at(self, sighting: Sighting) -> PointingError {

@@ -1,0 +1,88 @@
+// The wording of what the program prints.
+import time
+import ./alignment { Alignment, PointingError }
+import ./degrees { Arc, Degrees }
+import ./encoder { Miss }
+import ./mount { Pose }
+import ./pairing { Band, Refusal, Separations }
+import ./request { Object }
+import ./sky { Direction }
+
+// This changes only what's said, and not how the angles are worked out.
+pub type MountKind = altazimuth | equatorial
+
+fn shown(angle: Degrees) -> Text { "{angle.text()}°" }
+
+fn time_text(when: Moment) -> Text { time.format(when).replace(".000Z", "Z") }
+
+fn miss_text(miss: Miss) -> Text {
+  "{shown(miss.angle)} ({miss.counts.with_noun("count", "counts")})"
+}
+
+fn pose_text(pose: Pose) -> Text {
+  "pan {shown(pose.pan.angle)} (count {pose.pan.count}), "
+    + "tilt {shown(pose.tilt.angle)} (count {pose.tilt.count})"
+}
+
+// An encoder that counts the wrong way fits two stars just as well, as a mirror image. This line is
+// the user's way to notice.
+fn pan_axis_text(axis: Direction, kind: MountKind) -> Text {
+  latitude = degrees.from_radians(sky.latitude(axis))
+  longitude = degrees.from_radians(sky.longitude(axis))
+  hemisphere = if latitude < 0 { "south" } else { "north" }
+  side = if longitude < 0 { "west" } else { "east" }
+  match kind {
+    :altazimuth =>
+      "vertical at {shown(latitude.abs())} {hemisphere}, {shown(longitude.abs())} {side}"
+    :equatorial => "{shown(90 - latitude.abs())} from the {hemisphere} celestial pole"
+  }
+}
+
+fn separations_text(apart: Separations) -> Text {
+  "catalog {shown(apart.catalog)}, expected {shown(apart.expected)}, "
+    + "measured {shown(apart.measured)}"
+}
+
+fn error_text(error: PointingError) -> Text {
+  "pan {miss_text(error.on_axes.pan)}, tilt {miss_text(error.on_axes.tilt)}, "
+    + "on the sky {shown(error.on_sky)}"
+}
+
+pub fn aligned(pair: Str, alignment: Alignment, separations: Separations, kind: MountKind) -> Text {
+  """
+    Aligned on {pair}.
+      Separation:      {separations_text(separations)}
+      Pointing error:  {error_text(alignment.error())}
+      Pan axis:        {pan_axis_text(alignment.pan_axis(), kind)}
+
+    """
+}
+
+pub fn goto(alignment: Alignment, object: Object, when: Moment, kind: MountKind) -> Text {
+  toward = object.position.direction_at(when)
+  line = "{object.label} at {time_text(when)}: {pose_text(alignment.goto(object.position, when))}"
+  match kind {
+    :altazimuth if toward.dot(alignment.pan_axis()) < 0.0 => "{line}, below the horizon\n"
+    :altazimuth => "{line}\n"
+    :equatorial =>
+      "{line}\n  or flipped: {pose_text(alignment.flipped_goto(object.position, when))}\n"
+  }
+}
+
+pub fn mismatch(amount: Arc, tolerance: Arc) -> Text {
+  "the measured separation is off by {shown(amount)}, and the tolerance is {shown(tolerance)}. "
+    + "Check the stars, the readings and the times"
+}
+
+pub fn refusal(reason: Refusal, band: Band) -> Text {
+  under = "apart, and the minimum is {shown(band.min)}"
+  over = "apart, and the maximum is {shown(band.max)}"
+  turned = "as the sky turned between the sightings, they were"
+  match reason {
+    :too_close(arc) => "too close together: they're {shown(arc)} {under}"
+    :too_opposite(arc) => "too near opposite: they're {shown(arc)} {over}"
+    :too_close_as_sighted(arc) => "too close together: {turned} {shown(arc)} {under}"
+    :too_opposite_as_sighted(arc) => "too near opposite: {turned} {shown(arc)} {over}"
+    :readings_in_line => "read as the same direction or as opposite ones, which fixes no rotation"
+  }
+}

@@ -1,0 +1,111 @@
+import ./encoder { Encoder }
+import ./helpers { moment }
+import ./mount { Axis }
+
+const in_tenths = Axis { encoder: Encoder { counts_per_turn: 3600 } }
+
+fn start(kind: MountKind = :altazimuth) -> Session {
+  mount = Mount { pan: in_tenths, tilt: in_tenths }
+  Session(Setup { mount, kind, band: Band { min: 20, max: 160 }, tolerance: 0.5 })
+}
+
+// At J2000 the catalog needs no precession, so the expected figures can be worked out by hand.
+fn Session.type_in(edit self, line: Str) -> Reply { @answer(line, moment("2000-01-01T12:00:00Z")) }
+
+fn Session.refusal(edit self, line: Str) -> Text {
+  _ = @type_in(line) catch invalid { return invalid.message }
+  "accepted"
+}
+
+test "an altazimuth mount says where it's level, and what's below the horizon" {
+  var session = start()
+
+  // The zenith is at 0h 0d, and Greenwich sidereal time is 280.4606°.
+  expect session.type_in("star 0h 30d 0 600 now")
+    == Reply { text: "Sighted 00h 00m 00s +30d 00m 00s.\n" }
+  expect session.type_in("star 4h 0d 900 300 now").text.lines()[3]
+    == "  Pan axis:        vertical at 0.0000° north, 79.5394° east"
+  expect session.type_in("goto 16h 0d now").text
+    == "16h 00m 00s +00d 00m 00s at 2000-01-01T12:00:00Z: pan 270.0000° (count 2700), "
+      + "tilt 330.0000° (count 3300), below the horizon\n"
+  expect session.type_in("goto 20h 0d now").text.ends_with("tilt 30.0000° (count 300)\n")
+}
+
+test "an equatorial mount is given both sides" {
+  var session = start(:equatorial)
+  _ = session.type_in("star 6h 0d 0 0 now")
+  expect session.type_in("star 0h 0d 904 0 now") == Reply {
+    text: """
+      Aligned on 06h 00m 00s +00d 00m 00s and 00h 00m 00s +00d 00m 00s.
+        Separation:      catalog 90.0000°, expected 90.0000°, measured 90.4000°
+        Pointing error:  pan 0.2000° (2 counts), tilt 0.0000° (0 counts), on the sky 0.2000°
+        Pan axis:        0.0000° from the north celestial pole
+
+      """,
+  }
+
+  expect session.type_in("goto 3h 20d now").text == """
+    03h 00m 00s +20d 00m 00s at 2000-01-01T12:00:00Z: pan 45.2000° (count 452), tilt 20.0000° (count 200)
+      or flipped: pan 225.2000° (count 2252), tilt 160.0000° (count 1600)
+
+    """
+}
+
+test "a mismatch is a warning, and the alignment stands" {
+  var session = start()
+  _ = session.type_in("star 6h 0d 0 0 now")
+  expect session.type_in("star 0h 0d 906 0 now").warning
+    == "the measured separation is off by 0.6000°, and the tolerance is 0.5000°. "
+      + "Check the stars, the readings and the times"
+  expect session.is_aligned()
+}
+
+test "a goto needs two stars" {
+  var session = start()
+  _ = session.type_in(each("", "star Vega 0 0 now"))
+  expect session.refusal("goto Vega now") == "a goto needs an accepted pair of stars before it"
+}
+
+test "a refused pair ends the alignment, and the next star pairs with the latest" {
+  var session = start()
+  _ = session.type_in("star Vega 0 0 now")
+  _ = session.type_in("star Castor 1080 0 now")
+  expect session.refusal("star Pollux 1100 0 now")
+    .starts_with("Castor and Pollux are too close together")
+  expect not session.is_aligned()
+  expect session.type_in("star Sirius 1570 0 now").text.starts_with("Aligned on Pollux and Sirius.")
+}
+
+test "a mistyped line changes nothing" {
+  var session = start()
+  _ = session.type_in("star Vega 0 0 now")
+  _ = session.type_in("star Castor 1080 0 now")
+  before = session.type_in("goto Deneb now")
+  expect session.refusal("star Sirus 0 0 now") != "accepted"
+  expect session.type_in("goto Deneb now") == before
+}
+
+test "each refusal gives its reason" {
+  (line, reason) = each(
+    (
+      "star 1h 0d 150 0 now",
+      "too close together: they're 15.0000° apart, and the minimum is 20.0000°",
+    ),
+    (
+      "star 11h 0d 1650 0 now",
+      "too near opposite: they're 165.0000° apart, and the maximum is 160.0000°",
+    ),
+    (
+      "star 2h 0d 150 0 2000-01-01T13:00:00Z",
+      "together: as the sky turned between the sightings, they were 14.9589°",
+    ),
+    (
+      "star 14h 0d 1650 0 2000-01-01T13:00:00Z",
+      "opposite: as the sky turned between the sightings, they were 165.0411°",
+    ),
+    ("star 6h 0d 0 0 now", "read as the same direction"),
+  )
+  var session = start()
+  _ = session.type_in("star 0h 0d 0 0 now")
+  expect session.refusal(line).contains(reason)
+}
