@@ -110,7 +110,6 @@ fn Field.text(self) -> Text {
   proof number_reads_back(@whole, 2)
   if @millionths == 0 { return whole }
   fraction = millionths_text(@millionths)
-  proof cut_join(whole, '.', fraction)
   "{whole}.{fraction}"
 }
 

@@ -5,8 +5,6 @@ proof fn reads_next_field(text: [u8], number: [u8], mark: Ascii, rest: [u8], fie
   claim next_field(text, mark) is some((found, after))
     and found == field
     and after == rest.trim_start()
-
-  cut_join(number, mark, rest)
 }
 
 proof fn reads_fields(
@@ -60,7 +58,6 @@ proof fn parses_full_form(
   }
 
   spec unsigned = text[sign.size..]
-  prove unsigned == units + [unit.mark, ' '] + minutes + "m " + seconds + "s"
   prove unsigned[0] == units[0] and unsigned[units.size] == unit.mark
   prove unsigned.has('h') == (unit is :hours)
   reads_fields(unsigned, unit, units, minutes, seconds, fields)
