@@ -68,30 +68,34 @@ pub proof fn sixty_is_refused(
   text: [u8],
   sign: [u8],
   unit: Unit,
-  units: Int,
-  minutes: Int,
-  seconds: Int,
-  width: u8,
+  units: [u8],
+  minutes: [u8],
+  seconds: [u8],
 ) {
   require sign == "" or sign == "+" or sign == "-"
-  require units >= 0, minutes >= 0, seconds >= 0
-
-  spec units_text = zero_padded(units, width)
-  spec minutes_text = zero_padded(minutes, width)
-  spec seconds_text = zero_padded(seconds, width)
-
-  require text == sign + units_text + [unit.mark, ' '] + minutes_text + "m " + seconds_text + "s"
-
-  claim if minutes >= 60 or seconds >= 60 { parse(text) fails :not_under_sixty }
-
-  number_reads_back(units, width)
-  number_reads_back(minutes, width)
-  number_reads_back(seconds, width)
-  spec fields = Fields {
-    units: Field { whole: units },
-    minutes: Field { whole: minutes },
-    seconds: Field { whole: seconds },
+  require text == sign + units + [unit.mark, ' '] + minutes + "m " + seconds + "s"
+  require is_whole(units), is_whole(minutes), is_whole(seconds)
+  claim if value_of_digits(minutes, 10) >= 60 or value_of_digits(seconds, 10) >= 60 {
+    parse(text) fails :not_under_sixty
   }
 
-  parses_full_form(text, sign, unit, units_text, minutes_text, seconds_text, fields)
+  whole_spells(units)
+  whole_spells(minutes)
+  whole_spells(seconds)
+  spec fields = Fields {
+    units: Field { whole: value_of_digits(units, 10) },
+    minutes: Field { whole: value_of_digits(minutes, 10) },
+    seconds: Field { whole: value_of_digits(seconds, 10) },
+  }
+
+  parses_full_form(text, sign, unit, units, minutes, seconds, fields)
+}
+
+spec fn is_whole(text: [u8]) -> Bool {
+  text.size > 0 and is_digits(text) and value_of_digits(text, 10) <= Int.max_value()
+}
+
+proof fn whole_spells(text: [u8]) {
+  require is_whole(text), text.size <= Size.max_items()
+  claim spells(text, Field { whole: value_of_digits(text, 10) })
 }
