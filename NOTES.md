@@ -10,6 +10,8 @@
 - **Which error are the readings reproduced within?** Near the zenith or the pole, a small miss on
   the sky is a large turn of the first axis. So the error is reported for each axis as well as on
   the sky, and the rule is about the figures for the axes.
+- **Which catalog?** The spec names none. The fifty stars in src/stars.stet were entered without a
+  published catalog to hand, so they should be compared with one.
 
 ## Rules that must always hold
 1. A count that I'm told to drive to is one that my encoder can show, and it's the count nearest
@@ -22,3 +24,22 @@
 5. I'm warned whenever the separation that I measured is off by more than the tolerance.
 6. After good sightings, a goto points at the object, however my mount stands and however much
    later it is.
+
+## Other rules
+- The alignment is on the two latest `star` lines, so a third star pairs with the second, even if
+  the pair before was refused. A line that can't be read changes nothing.
+- A pair whose readings are the same direction or opposite ones is refused, since they fix no
+  rotation. Any other measured separation gets at most a warning.
+- The mismatch is shared equally between the two stars.
+- Degrees are rounded to four places before they're compared with the band or the tolerance, or
+  turned into a count. An axis's error is rounded up.
+- A goto's angles are the encoders' own, from 0° to under 360°, so 10° below level is a tilt of 350°.
+- An angle halfway between two counts gets the later one, and the count after the last is 0.
+- A reading has to be from 0 to the counts per revolution minus one.
+- A star may be sighted with the tube tilted past the zenith or the pole. A goto uses the same side
+  as the nearer alignment star. An equatorial mount is also given the other side, as "or flipped".
+- An altazimuth goto below the mount's level is still printed, and is marked "below the horizon".
+- In a sexagesimal angle only the last field may have a fraction, and digits after the sixth place
+  are dropped. A right ascension is under 24h, and a declination is from -90° to 90°.
+- Mistakes and warnings go to standard error with their line's number, and later lines are still
+  answered.
