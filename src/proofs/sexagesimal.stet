@@ -79,9 +79,6 @@ pub proof fn sixty_is_refused(
     parse(text) fails :not_under_sixty
   }
 
-  whole_spells(units)
-  whole_spells(minutes)
-  whole_spells(seconds)
   spec fields = Fields {
     units: Field { whole: value_of_digits(units, 10) },
     minutes: Field { whole: value_of_digits(minutes, 10) },
@@ -93,9 +90,4 @@ pub proof fn sixty_is_refused(
 
 spec fn is_whole(text: [u8]) -> Bool {
   text.size > 0 and is_digits(text) and value_of_digits(text, 10) <= Int.max_value()
-}
-
-proof fn whole_spells(text: [u8]) {
-  require is_whole(text), text.size <= Size.max_items()
-  claim spells(text, Field { whole: value_of_digits(text, 10) })
 }
