@@ -86,6 +86,16 @@ pub fn Alignment.error(self) -> PointingError {
   claim @mount.is_within(@goto(@first.position, @first.time), @first.readings, result.on_axes)
   claim @mount.is_within(@goto(@second.position, @second.time), @second.readings, result.on_axes)
 
+  // The errors aren't overstated: no smaller figure, in degrees or in counts, covers both gotos.
+  spec to_first = @goto(@first.position, @first.time)
+  spec to_second = @goto(@second.position, @second.time)
+  claim every limits: Misses {
+    if @mount.is_within(to_first, @first.readings, limits)
+        and @mount.is_within(to_second, @second.readings, limits) {
+      result.on_axes.is_at_most(limits)
+    }
+  }
+
   first = @error_at(@first)
   second = @error_at(@second)
   PointingError {

@@ -100,6 +100,34 @@ test "however bad the sightings, the error on the sky is half the mismatch" (
   expect (2 * alignment.error().on_sky.units - mismatch).abs() <= 2  // Each figure is rounded.
 }
 
+// Returns the most that pan can change, in degrees, when the tube moves by `on_sky` from `tilt`.
+// It can change by any amount if the tube can reach the pan axis.
+fn widest_pan(on_sky: F64, tilt: Reading) -> F64 {
+  from_pan_axis = F64((tilt % 1800 - 900).abs()) / 10.0
+  if on_sky >= from_pan_axis { return 180.0 }
+  (on_sky.to_radians().sin() / from_pan_axis.to_radians().sin()).asin().to_degrees()
+}
+
+test "an axis's error is no more than the mismatch explains" (a: AnySighting, b: AnySighting) {
+  alignment = align(plain, band, a.sighting(), b.sighting()) catch _ { return }
+  separations = Separations.of(plain, a.sighting(), b.sighting())
+  mismatch = (separations.measured.units - separations.expected.units).abs()
+  on_sky = F64(mismatch + 1) / 2.0 / 10_000.0  // Each separation is rounded.
+  in_pan = max(widest_pan(on_sky, a.tilt), widest_pan(on_sky, b.tilt))
+
+  // A goto is rounded to the nearest step, and then its miss is rounded up.
+  error = alignment.error().on_axes
+  expect F64(error.tilt.angle.units) <= on_sky * 10_000.0 + 1.5
+  expect F64(error.pan.angle.units) <= in_pan * 10_000.0 + 1.5
+}
+
+test "a star on the pan axis fixes no pan, so that error can be half a turn" {
+  error = align(plain, band, sighting("0h", "90d", 0, 900), sighting("6h", "0d", 0, 2)).error()
+  expect error.on_sky == 0.1
+  expect error.on_axes
+    == Misses { pan: Miss { angle: 180, counts: 1800 }, tilt: Miss { angle: 0.1, counts: 1 } }
+}
+
 // A mount that stands any way at all, modeled with the textbook's spherical trigonometry and none
 // of the program's code. Its pan axis points at the zenith of some place, so it measures that
 // place's azimuth and altitude.

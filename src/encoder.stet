@@ -35,6 +35,10 @@ pub spec fn Encoder.is_within(self, setting: Setting, reading: Int, limit: Miss)
     and around(setting.count, reading, @counts_per_turn) <= limit.counts
 }
 
+pub spec fn Miss.is_at_most(self, limit: Miss) -> Bool {
+  @angle <= limit.angle and @counts <= limit.counts
+}
+
 pub fn Encoder.can_show(self, count: Int) -> Bool { 0 <= count < @counts_per_turn }
 
 pub fn Encoder.radians(self, count: Int) -> F64 { F64(count) / F64(@counts_per_turn) * tau }
@@ -51,6 +55,9 @@ pub fn Encoder.setting(self, angle: AxisAngle) -> Setting {
 pub fn Encoder.miss(self, setting: Setting, reading: Int) -> Miss {
   require @can_show(setting.count), @can_show(reading)
   claim @is_within(setting, reading, result)
+  claim every limit: Miss {
+    @is_within(setting, reading, limit) == result.is_at_most(limit)
+  }
 
   counts_per_turn = i128(@counts_per_turn)
   offset = i128(setting.angle.units) * counts_per_turn - i128(reading) * steps_per_turn

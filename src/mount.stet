@@ -45,6 +45,10 @@ pub spec fn Mount.is_within(self, pose: Pose, readings: Readings, limits: Misses
     and @tilt.encoder.is_within(pose.tilt, readings.tilt, limits.tilt)
 }
 
+pub spec fn Misses.is_at_most(self, limits: Misses) -> Bool {
+  @pan.is_at_most(limits.pan) and @tilt.is_at_most(limits.tilt)
+}
+
 pub fn Mount.direction(self, readings: Readings) -> Direction {
   sky.direction(-@pan.radians(readings.pan), @tilt.radians(readings.tilt))
 }
@@ -67,6 +71,9 @@ pub fn Mount.pose(self, toward: Direction, side: Side) -> Pose {
 
 pub fn Mount.misses(self, pose: Pose, readings: Readings) -> Misses {
   claim @is_within(pose, readings, result)
+  claim every limits: Misses {
+    @is_within(pose, readings, limits) == result.is_at_most(limits)
+  }
 
   Misses {
     pan: @pan.encoder.miss(pose.pan, readings.pan),
