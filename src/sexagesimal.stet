@@ -40,23 +40,25 @@ fn parse_field(text: [u8]) -> Field? {
   Field { whole: try whole.parse_digits(10), millionths }
 }
 
-// Reads the field that ends with `mark`, and returns it with the text that follows.
+// Reads the field that ends with `mark`, and returns it with the text that follows. Only the last
+// field may have a fraction.
 fn next_field(text: [u8], mark: Ascii) -> (Field, [u8])? {
   (number, rest) = text.cut(mark)
-  (try parse_field(number), (try rest).trim_start())
+  after = (try rest).trim_start()
+  if number.has('.') and not after.is_empty() { return none }
+  (try parse_field(number), after)
 }
 
-// Fields may be left off the end, and only the last one may have a fraction.
+// Fields may be left off the end.
 fn parse_fields(text: [u8], unit: Unit) -> Fields? {
   (units, after_units) = try next_field(text, unit.mark)
   if after_units.is_empty() { return Fields { units } }
 
   (minutes, after_minutes) = try next_field(after_units, 'm')
-  if units.millionths > 0 { return none }
   if after_minutes.is_empty() { return Fields { units, minutes } }
 
   (seconds, after_seconds) = try next_field(after_minutes, 's')
-  if minutes.millionths > 0 or not after_seconds.is_empty() { return none }
+  if not after_seconds.is_empty() { return none }
   Fields { units, minutes, seconds }
 }
 
@@ -105,6 +107,7 @@ fn millionths_text(millionths: Int) -> Text {
 
 fn Field.text(self) -> Text {
   claim spells(result, self)
+  claim if @millionths == 0 { is_digits(result) }
 
   whole = @whole.zero_pad(2)
   proof number_reads_back(@whole, 2)

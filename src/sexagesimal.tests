@@ -40,6 +40,10 @@ test "anything else is malformed" {
   expect parse(each("1.h", ".5h", "1.5h 2m", "1h 2.5m 3s", "1h 2m 3.1234567xs")) fails :malformed
 }
 
+test "only the last field may have a fraction, even one that's zero or is dropped" {
+  expect parse(each("1.0h 2m", "1h 2.0m 3s", "1.0000001d 2m")) fails :malformed
+}
+
 test "a printed angle reads back" (angle: Angle) { expect parse(angle.text()) == angle }
 
 test "a damaged angle is refused, or else reads back" (position: u8, byte: u8) {

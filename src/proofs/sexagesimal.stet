@@ -2,6 +2,7 @@ part of sexagesimal
 
 proof fn reads_next_field(text: [u8], number: [u8], mark: Ascii, rest: [u8], field: Field) {
   require text == number + [mark] + rest, spells(number, field), mark >= 'a'
+  require is_digits(number) or rest.size == 0
   claim next_field(text, mark) is some((found, after))
     and found == field
     and after == rest.trim_start()
@@ -19,7 +20,7 @@ proof fn reads_fields(
   require spells(units, fields.units),
     spells(minutes, fields.minutes),
     spells(seconds, fields.seconds)
-  require fields.units.millionths == 0, fields.minutes.millionths == 0
+  require is_digits(units), is_digits(minutes)
   claim parse_fields(text, unit) == fields
 
   spec from_seconds = seconds + "s"
@@ -46,7 +47,7 @@ proof fn parses_full_form(
   require spells(units, fields.units),
     spells(minutes, fields.minutes),
     spells(seconds, fields.seconds)
-  require fields.units.millionths == 0, fields.minutes.millionths == 0
+  require is_digits(units), is_digits(minutes)
   claim if fields.minutes.whole >= 60 or fields.seconds.whole >= 60 {
     parse(text) fails :not_under_sixty
   }
