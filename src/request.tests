@@ -70,3 +70,46 @@ test "the label of an object reads back as the same object" (
   expect parse("goto {place.text()} now", uneven, now())
     == :goto(Object { label: place.text(), position: place }, now())
 }
+
+type Marks = letters | ascii_symbols | primes
+
+fn Marks.for_declination(self) -> [Str; 3] {
+  match self {
+    :letters => ["d", "m", "s"]
+    :ascii_symbols => ["°", "'", "\""]
+    :primes => ["°", "′", "\u{2033}"]
+  }
+}
+
+// Writes out the fields, and gives the last one half a unit more if `has_half` is set.
+fn typed_angle(fields: [Int], marks: [Str], gap: Str, has_half: Bool) -> Text {
+  var text = ""
+  for at, field in fields {
+    fraction = if has_half and at == fields.size - 1 { ".5" } else { "" }
+    text.add("{if at == 0 { "" } else { gap }}{field}{fraction}{marks[at]}")
+  }
+
+  text
+}
+
+test "a line's coordinates are accepted just when minutes and seconds are under sixty" {
+  (minutes, seconds, count) = (each(0, 59, 60, 100), each(0, 59, 60, 100), each(2, 3))
+  (gap, has_half) = (each("", " "), each(false, true))
+  fields = [5, minutes, seconds]
+  symbols_used = each(Marks.all).for_declination()
+  hours = typed_angle(fields[..count], ["h", "m", "s"], gap, has_half)
+  degrees = typed_angle(fields[..count], symbols_used, gap, has_half)
+  in_hours = understood("goto {hours} 0d now")
+  in_degrees = understood("star 0h -{degrees} 1 2 now")
+  if fields[..count].any(field => field >= 60) {
+    expect in_hours.ends_with("minutes and seconds have to be under 60")
+    expect in_degrees.ends_with("minutes and seconds have to be under 60")
+    return
+  }
+
+  whole_seconds = if count == 3 { seconds } else if has_half { 30 } else { 0 }
+  fraction = if count == 3 and has_half { ".5" } else { "" }
+  rest = "{minutes.zero_pad(2)}m {whole_seconds.zero_pad(2)}{fraction}s"
+  expect in_hours == "05h {rest} +00d 00m 00s|0s"
+  expect in_degrees == "00h 00m 00s -05d {rest}|1|2|0s"
+}

@@ -77,11 +77,15 @@ fn Fields.magnitude(self, unit: Unit) -> Int {
 
 // The sign belongs to the whole angle, so -00d 30m is negative.
 pub fn parse(text: [u8]) -> Angle {
+  claim if succeeds { is_under_sixty(text) }
+
   is_negative = text.first() == '-'
   unsigned = if is_negative or text.first() == '+' { text[1..] } else { text }
   unit: Unit = if unsigned.has('h') { :hours } else { :degrees }
   fields = parse_fields(unsigned, unit) else fail Problem.malformed
   micros = fields.magnitude(unit)
+  proof fields_are_under_sixty(unsigned, unit, fields)
+  proof prefix_adds_no_sixty(text, text.size - unsigned.size)
   Angle { unit, micros: if is_negative { -micros } else { micros } }
 }
 
@@ -146,8 +150,29 @@ spec fn is_digits(text: [u8]) -> Bool {
   every byte in text { '0' <= byte <= '9' }
 }
 
+spec fn is_numeric(byte: u8) -> Bool { '0' <= byte <= '9' or byte == '.' }
+
 spec fn is_number(text: [u8]) -> Bool {
-  text.size > 0 and every byte in text { '0' <= byte <= '9' or byte == '.' }
+  text.size > 0 and every byte in text { is_numeric(byte) }
+}
+
+spec fn whole_part(number: [u8]) -> Int { value_of_digits(number.cut('.').0, 10) }
+
+// Whether `start..end` is the whole of a number, and is followed by an m or an s.
+spec fn is_minutes_or_seconds(text: [u8], start: Int, end: Int) -> Bool {
+  0 <= start < end < text.size
+    and (start == 0 or not is_numeric(text[start - 1]))
+    and (every at in start..end { is_numeric(text[at]) })
+    and text[end] is 'm' | 's'
+}
+
+// The rule of sixty, for any text at all. It assumes nothing about the form of an angle.
+spec fn is_under_sixty(text: [u8]) -> Bool {
+  every start in 0..text.size {
+    every end in 0..text.size {
+      if is_minutes_or_seconds(text, start, end) { whole_part(text[start..end]) < 60 }
+    }
+  }
 }
 
 // Whether `text` is one of the ways to write `field`.

@@ -28,6 +28,13 @@ test "minutes and seconds have to be under sixty" {
   ) fails :not_under_sixty
 }
 
+test "sixty is refused with a fraction, without spaces and with fields left off" {
+  expect parse(
+    each("12h 34m 60.7s", "12h 60m 56.7s", "5h 60m", "5h60m", "-5d0m060s")
+  ) fails :not_under_sixty
+  expect reprinted("5h 0.75m") == "05h 00m 45s"
+}
+
 test "an angle is at most a turn" {
   expect reprinted("360d") == "+360d 00m 00s"
   expect parse(each("24h 0m 0.1s", "-361d", "9223372036854775807h")) fails :over_a_turn
