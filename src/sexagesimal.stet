@@ -1,6 +1,6 @@
 // Angles as catalogs write them, such as 12h 34m 56.7s and -05d 23m 28s. They're held as integers,
 // so that printing one never rounds it.
-part proofs/sexagesimal
+part proofs/sexagesimal, proofs/sexagesimal_forms
 
 pub table Unit | mark: Ascii | per_turn: Int {
   hours        | 'h'         | 24

@@ -48,10 +48,6 @@ proof fn parses_full_form(
     spells(minutes, fields.minutes),
     spells(seconds, fields.seconds)
   require is_digits(units), is_digits(minutes)
-  claim if fields.minutes.whole >= 60 or fields.seconds.whole >= 60 {
-    parse(text) fails :not_under_sixty
-  }
-
   claim if fields.magnitude(unit) returns micros {
     parse(text) returns angle
       and angle.unit == unit
@@ -64,34 +60,7 @@ proof fn parses_full_form(
   reads_fields(unsigned, unit, units, minutes, seconds, fields)
 }
 
-// The rule of sixty, in terms of the text alone.
-pub proof fn sixty_is_refused(
-  text: [u8],
-  sign: [u8],
-  unit: Unit,
-  units: [u8],
-  minutes: [u8],
-  seconds: [u8],
-) {
-  require sign == "" or sign == "+" or sign == "-"
-  require text == sign + units + [unit.mark, ' '] + minutes + "m " + seconds + "s"
-  require is_whole(units), is_whole(minutes), is_whole(seconds)
-  claim if value_of_digits(minutes, 10) >= 60 or value_of_digits(seconds, 10) >= 60 {
-    parse(text) fails :not_under_sixty
-  }
-
-  spec fields = Fields {
-    units: Field { whole: value_of_digits(units, 10) },
-    minutes: Field { whole: value_of_digits(minutes, 10) },
-    seconds: Field { whole: value_of_digits(seconds, 10) },
-  }
-
-  parses_full_form(text, sign, unit, units, minutes, seconds, fields)
-}
-
-spec fn is_whole(text: [u8]) -> Bool {
-  text.size > 0 and is_digits(text) and value_of_digits(text, 10) <= Int.max_value()
-}
+// The rest of this file shows that `parse` keeps the rule of sixty, a field at a time.
 
 proof fn field_is_its_number(number: [u8], field: Field) {
   require number.size <= Size.max_items(), parse_field(number) == field
