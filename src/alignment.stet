@@ -71,6 +71,11 @@ pub fn Alignment.flipped_goto(self, position: Position, time: Moment) -> Pose {
   @mount.pose(@in_mount_frame(toward), @side_for(toward).other())
 }
 
+// This compares a rounded angle, so that it agrees with the tilt that's printed.
+pub fn Alignment.is_below_level(self, position: Position, time: Moment) -> Bool {
+  sky.separation(position.direction_at(time), @pan_axis()) > 90
+}
+
 fn Alignment.error_at(self, sighting: Sighting) -> PointingError {
   PointingError {
     on_sky: sky.separation(

@@ -59,10 +59,9 @@ pub fn aligned(pair: Str, alignment: Alignment, separations: Separations, kind: 
 }
 
 pub fn goto(alignment: Alignment, object: Object, when: Moment, kind: MountKind) -> Text {
-  toward = object.position.direction_at(when)
   line = "{object.label} at {time_text(when)}: {pose_text(alignment.goto(object.position, when))}"
   match kind {
-    :altazimuth if toward.dot(alignment.pan_axis()) < 0.0 => "{line}, below the horizon\n"
+    :altazimuth if alignment.is_below_level(object.position, when) => "{line}, below the horizon\n"
     :altazimuth => "{line}\n"
     :equatorial =>
       "{line}\n  or flipped: {pose_text(alignment.flipped_goto(object.position, when))}\n"

@@ -31,6 +31,16 @@ test "an altazimuth mount says where it's level, and what's below the horizon" {
   expect session.type_in("goto 20h 0d now").text.ends_with("tilt 30.0000° (count 300)\n")
 }
 
+test "an object is below the horizon just when its printed tilt is" {
+  var session = start()
+  _ = session.type_in("star 0h 30d 0 600 now")
+  _ = session.type_in("star 4h 0d 900 300 now")
+  on_horizon = each("6h 0d", "18h 0d", "6h 30d", "0h 90d", "0h -90d", "90.00004d 0d")
+  expect session.type_in("goto {on_horizon} now").text.ends_with("tilt 0.0000° (count 0)\n")
+  expect session.type_in("goto 90.0001d 0d now").text
+    .ends_with("tilt 359.9999° (count 0), below the horizon\n")
+}
+
 test "an equatorial mount is given both sides" {
   var session = start(:equatorial)
   _ = session.type_in("star 6h 0d 0 0 now")
