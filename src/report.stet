@@ -3,6 +3,7 @@ import time
 import ./alignment { Alignment, PointingError }
 import ./degrees { Arc, Degrees }
 import ./encoder { Miss }
+import ./layout
 import ./mount { Pose }
 import ./pairing { Band, Refusal, Separations }
 import ./request { Object }
@@ -20,6 +21,8 @@ fn miss_text(miss: Miss) -> Text {
 }
 
 fn pose_text(pose: Pose) -> Text {
+  claim result == layout.pose(pose)
+
   "pan {shown(pose.pan.angle)} (count {pose.pan.count}), "
     + "tilt {shown(pose.tilt.angle)} (count {pose.tilt.count})"
 }
@@ -39,16 +42,26 @@ fn pan_axis_text(axis: Direction, kind: MountKind) -> Text {
 }
 
 fn separations_text(apart: Separations) -> Text {
+  claim result == layout.separations(apart)
+
   "catalog {shown(apart.catalog)}, expected {shown(apart.expected)}, "
     + "measured {shown(apart.measured)}"
 }
 
 fn error_text(error: PointingError) -> Text {
+  claim result == layout.error(error)
+
   "pan {miss_text(error.on_axes.pan)}, tilt {miss_text(error.on_axes.tilt)}, "
     + "on the sky {shown(error.on_sky)}"
 }
 
 pub fn aligned(pair: Str, alignment: Alignment, separations: Separations, kind: MountKind) -> Text {
+  claim result
+    == "Aligned on {pair}.\n"
+      + "  Separation:      {layout.separations(separations)}\n"
+      + "  Pointing error:  {layout.error(alignment.error())}\n"
+      + "  Pan axis:        {pan_axis_text(alignment.pan_axis(), kind)}\n"
+
   """
     Aligned on {pair}.
       Separation:      {separations_text(separations)}
@@ -59,6 +72,16 @@ pub fn aligned(pair: Str, alignment: Alignment, separations: Separations, kind: 
 }
 
 pub fn goto(alignment: Alignment, object: Object, when: Moment, kind: MountKind) -> Text {
+  spec pose = layout.pose(alignment.goto(object.position, when))
+  spec flipped = layout.pose(alignment.flipped_goto(object.position, when))
+  claim if kind is :equatorial {
+    result == "{object.label} at {time_text(when)}: {pose}\n  or flipped: {flipped}\n"
+  } else if alignment.is_below_level(object.position, when) {
+    result == "{object.label} at {time_text(when)}: {pose}, below the horizon\n"
+  } else {
+    result == "{object.label} at {time_text(when)}: {pose}\n"
+  }
+
   line = "{object.label} at {time_text(when)}: {pose_text(alignment.goto(object.position, when))}"
   match kind {
     :altazimuth if alignment.is_below_level(object.position, when) => "{line}, below the horizon\n"
@@ -69,6 +92,11 @@ pub fn goto(alignment: Alignment, object: Object, when: Moment, kind: MountKind)
 }
 
 pub fn mismatch(amount: Arc, tolerance: Arc) -> Text {
+  claim result.starts_with(
+    "the measured separation is off by {layout.angle(amount)}, "
+      + "and the tolerance is {layout.angle(tolerance)}"
+  )
+
   "the measured separation is off by {shown(amount)}, and the tolerance is {shown(tolerance)}. "
     + "Check the stars, the readings and the times"
 }
