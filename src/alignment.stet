@@ -34,6 +34,9 @@ pub fn align(mount: Mount, band: Band, first: Sighting, second: Sighting) -> Ali
     sky.separation(first.position.catalog_direction(), second.position.catalog_direction())
   claim if succeeds { band.min <= catalog <= band.max }
   claim fails == (Separations.of(mount, first, second).refusal(band) is not none)
+  claim if succeeds {
+    result.mount == mount and result.first == first and result.second == second
+  }
 
   if Separations.of(mount, first, second).refusal(band) is some(refusal) { fail refusal }
   in_sky = frame(first.direction(), second.direction())

@@ -12,6 +12,18 @@ pub data Setup { mount: Mount, kind: MountKind, band: Band, tolerance: Arc }
 data Sighted { label: Text, sighting: Sighting }
 
 pub type Session { setup: Setup, latest: Sighted? = none, alignment: Alignment? = none }
+  // An alignment is for the user's mount and the latest star, and its pair is in the band.
+  claim if @alignment is some(current) {
+    current.mount == @setup.mount
+      and @latest is some(star)
+      and star.sighting == current.second
+      and @setup.band.min
+        <= sky.separation(
+          current.first.position.catalog_direction(),
+          current.second.position.catalog_direction(),
+        )
+        <= @setup.band.max
+  }
 
 pub data Reply { text: Text = "", warning: Text? = none }
 
@@ -20,6 +32,44 @@ pub fn Session.new(setup: Setup) -> Session { Session { setup } }
 pub fn Session.is_aligned(self) -> Bool { @alignment is not none }
 
 pub fn Session.answer(edit self, line: [u8], now: Moment) -> Reply {
+  spec asked = request.parse(line, (old @setup).mount, now)
+  claim @setup == old @setup
+
+  // A line that can't be read changes nothing.
+  claim if asked fails _ { fails and identical(self, old self) }
+
+  // A goto is answered just when there's an alignment, for the object and the time in the line.
+  claim if asked returns some(:goto(object, time)) {
+    identical(self, old self)
+      and if @alignment is some(current) {
+        succeeds and result == Reply { text: report.goto(current, object, time, @setup.kind) }
+      } else {
+        fails
+      }
+  }
+
+  // A star pairs with the one before it, and the reply is the report on that pair.
+  claim if asked returns some(:star(object, readings, time)) {
+    spec sighting = Sighting { position: object.position, readings, time }
+    @latest == Sighted { label: object.label, sighting }
+      and if (old @latest) is some(before) {
+        spec apart = Separations.of(@setup.mount, before.sighting, sighting)
+        if apart.refusal(@setup.band) is not none {
+          fails and @alignment is none
+        } else {
+          succeeds
+            and @alignment is some(current)
+            and current.first == before.sighting
+            and result.text
+              == report.aligned("{before.label} and {object.label}", current, apart, @setup.kind)
+            and result.warning == apart.mismatch_over(@setup.tolerance)
+              .map(amount => report.mismatch(amount, @setup.tolerance))
+        }
+      } else {
+        succeeds and @alignment is none
+      }
+  }
+
   match request.parse(line, @setup.mount, now) else return Reply {} {
     :star(object, readings, time) => {
       @sight(Sighted {
