@@ -58,14 +58,34 @@ fn Options.setup(self) -> Setup {
 data OutputLost { reason: Text }
 
 fn print(text: Str) {
+  claim if succeeds { io.printed() == text }
+
   io.write_stdout(text) catch e { fail OutputLost { reason: "{e}" } }
 }
 
 fn complain(message: Str) { Log.line("twostar: {system.unquoted_line(message)}") }
 
+fn warn(line_number: Int, warning: Str) {
+  claim Log.line called
+
+  complain("line {line_number}: warning: {warning}")
+}
+
 // Answers each line as it arrives, and carries on after a mistake, since the user may be typing at
 // the telescope. Returns the exit code.
 fn run_session(take input: io.Reader, setup: Setup) -> u8 {
+  // What's printed is the reply to the latest line, and nothing else.
+  claim before print(text) { last Session.answer returned reply and text == reply.text }
+  claim never uses Stdout except [print]
+
+  // No reply and no warning is left out, unless output is lost.
+  claim after Session.answer returned reply { print(text: reply.text) called }
+  claim if succeeds {
+    after Session.answer returned reply {
+      if reply.warning is some(warning) { warn(warning: warning) called }
+    }
+  }
+
   var session = Session(setup), line_number = 0, has_refused = false
   input.each_line(line => {
     line_number += 1
@@ -76,7 +96,7 @@ fn run_session(take input: io.Reader, setup: Setup) -> u8 {
     }
 
     print(reply.text)
-    if reply.warning is some(warning) { complain("line {line_number}: warning: {warning}") }
+    if reply.warning is some(warning) { warn(line_number, warning) }
   })
 
   if has_refused { return 1 }
