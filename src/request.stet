@@ -60,6 +60,11 @@ fn parse_time(word: Str, now: Moment) -> Moment {
 
 fn parse_reading(word: Str, name: Str, axis: Axis) -> Int {
   claim if succeeds { axis.encoder.can_show(result) }
+  claim if parsed_int(word) is some(count) and 0 <= count < axis.encoder.counts_per_turn {
+    succeeds and result == count
+  } else {
+    fails
+  }
 
   if word.to_int() is some(count) and axis.encoder.can_show(count) { return count }
   highest = axis.encoder.counts_per_turn - 1
