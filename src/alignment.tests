@@ -128,6 +128,8 @@ test "a star on the pan axis fixes no pan, so that error can be half a turn" {
     == Misses { pan: Miss { angle: 180, counts: 1800 }, tilt: Miss { angle: 0.1, counts: 1 } }
 }
 
+fn Pose.counts(self) -> Readings { Readings { pan: @pan.count, tilt: @tilt.count } }
+
 test "after good sightings, a goto points at the object" (
   truth: TrueMount,
   night: u16,
@@ -143,9 +145,10 @@ test "after good sightings, a goto points at the object" (
   }
 
   expect alignment.error().on_sky <= 0.0002
-  expect truth.miss(alignment.goto(object.position(), object.time(night)), object, night) < 0.001
+  pose = alignment.goto(object.position(), object.time(night))
+  expect truth.miss(pose.counts(), object, night) < 0.001
   flipped = alignment.flipped_goto(object.position(), object.time(night))
-  expect truth.miss(flipped, object, night) < 0.001
+  expect truth.miss(flipped.counts(), object, night) < 0.001
   for sighting in [first, second] {
     found = alignment.goto(sighting.position, sighting.time)
     off = (found.tilt.count - sighting.readings.tilt + 2).floor_mod(360 * counts_per_degree)

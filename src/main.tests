@@ -1,5 +1,9 @@
 // These tests run the real main on a simulated machine.
+import math { tau }
 import server/scenarios { CommandResult, run_command }
+import ./model { Target, TrueMount, counts_per_degree, degrees_apart }
+import ./mount { Readings, Side }
+import ./transcript { Figures }
 
 // A level mount at 51.5° north, 0.1° west, with pan 0 at azimuth 40°. A separate calculation gave
 // these readings, and the counts 2070.0, 757.6, 3177.9 and 835.4 for the gotos.
@@ -128,5 +132,130 @@ test "damaged input is answered or refused, and never crashes" (position: u16, b
   with_tool(() => {
     result = run_command("align --counts 10000", input: input)
     expect result.exit_code == 0 or (result.exit_code == 1 and result.stderr != "")
+  })
+}
+
+// One encoder, and what it showed for the two stars.
+data AnyAxis { highest_count: u32, shown: (u32, u32) }
+
+fn AnyAxis.counts(self) -> Int { Int(@highest_count) + 1 }
+fn AnyAxis.first(self) -> Int { @shown.0 % @counts() }
+fn AnyAxis.second(self) -> Int { @shown.1 % @counts() }
+fn AnyAxis.radians(self, reading: Int) -> F64 { F64(reading) / F64(@counts()) * tau }
+
+// The lines are the report's four, and then each goto and its flipped line.
+fn expect_axis_rules(lines: [Str], name: Str, axis: AnyAxis) {
+  for line in lines[4..] { expect transcript.axis(line, name).is_nearest(axis.counts()) }
+  first = transcript.axis(lines[4], name).miss(axis.first(), axis.counts())
+  second = transcript.axis(lines[6], name).miss(axis.second(), axis.counts())
+  expect transcript.axis(lines[2], name)
+    == Figures { steps: max(first.steps, second.steps), count: max(first.count, second.count) }
+}
+
+type WholeTolerance = Int where 0 <= it <= 180
+
+test "however bad the sightings, the printed figures keep the rules" (
+  date: u16,
+  targets: (Target, Target, Target),
+  pan: AnyAxis,
+  tilt: AnyAxis,
+  tolerance: WholeTolerance,
+) with scenarios {
+  (a, b, object) = targets
+  input = a.line(date, Readings { pan: pan.first(), tilt: tilt.first() })
+    + b.line(date, Readings { pan: pan.second(), tilt: tilt.second() })
+    + a.line(date)
+    + b.line(date)
+    + object.line(date)
+  options = "--counts {pan.counts()} --tilt-counts {tilt.counts()} --tolerance {tolerance}"
+  catalog = degrees_apart(a.in_catalog(), b.in_catalog())
+  expected = degrees_apart(a.of_date(date), b.of_date(date))
+  measured = degrees_apart(
+    (pan.radians(pan.first()), tilt.radians(tilt.first())),
+    (pan.radians(pan.second()), tilt.radians(tilt.second())),
+  )
+
+  // The program rounds each angle to a step. The expected separation also depends on precession,
+  // where the model's newer theory differs by up to two steps.
+  (rounding, two_theories) = (0.0001, 0.0003)
+  is_near_refusal = (catalog - 90.0).abs() > 70.0 - rounding
+    or (expected - 90.0).abs() > 70.0 - two_theories
+    or (measured - 90.0).abs() > 90.0 - rounding
+  with_tool(() => {
+    result = run_command("align --mount equatorial {options}", input: input)
+    if result.exit_code != 0 {
+      expect is_near_refusal and result.exit_code == 1 and result.stdout.lines().size == 1
+      return
+    }
+
+    lines = result.stdout.lines()[1..]
+    expect lines.size == 10
+    expect 20.0 <= transcript.degrees(lines[1], "catalog") <= 160.0
+    expect 20.0 <= transcript.degrees(lines[1], "expected") <= 160.0
+    expect (transcript.degrees(lines[1], "catalog") - catalog).abs() < rounding
+    expect (transcript.degrees(lines[1], "expected") - expected).abs() < two_theories
+    expect (transcript.degrees(lines[1], "measured") - measured).abs() < rounding
+    expect_axis_rules(lines, "pan", pan)
+    expect_axis_rules(lines, "tilt", tilt)
+
+    off = (transcript.steps(lines[1], "measured") - transcript.steps(lines[1], "expected")).abs()
+    expect (2 * transcript.steps(lines[2], "on the sky") - off).abs() <= 2
+    if off > tolerance * transcript.steps_per_degree {
+      expect transcript.steps(result.stderr, "is off by") == off
+    } else {
+      expect result.stderr == ""
+    }
+  })
+}
+
+fn printed_counts(line: Str) -> Readings {
+  Readings { pan: transcript.axis(line, "pan").count, tilt: transcript.axis(line, "tilt").count }
+}
+
+// Returns the longitude and latitude that an altazimuth mount's "Pan axis" line gives, in radians.
+fn printed_place(line: Str) -> (F64, F64) {
+  longitude = transcript.degrees(line, ",").to_radians()
+  latitude = transcript.degrees(line, "vertical at").to_radians()
+  (
+    if line.ends_with("west") { -longitude } else { longitude },
+    if line.contains("south") { -latitude } else { latitude },
+  )
+}
+
+test "after good sightings, the printed counts point at the object" (
+  truth: TrueMount,
+  date: u16,
+  targets: (Target, Target, Target),
+  sides: (Side, Side),
+) with scenarios {
+  (a, b, object) = targets
+  input = a.line(date, truth.sight(a, date, sides.0).readings)
+    + b.line(date, truth.sight(b, date, sides.1).readings)
+    + object.line(date)
+  var command = "align --counts {360 * counts_per_degree}"
+  command += " --tilt-zero {truth.tilt_at_level * counts_per_degree}"
+  if truth.reverses_pan { command += " --reverse-pan" }
+  if truth.reverses_tilt { command += " --reverse-tilt" }
+  with_tool(() => {
+    result = run_command(command, input: input)
+    if result.exit_code != 0 {
+      expect result.stderr.contains("too close together")
+        or result.stderr.contains("too near opposite")
+      return
+    }
+
+    expect result.stderr == ""
+    [_, _, _, _, pan_axis, goto] = result.stdout.lines() else panic("expected six lines")
+    expect truth.miss(printed_counts(goto), object, date) < 0.001
+    place = (F64(truth.longitude).to_radians(), F64(truth.latitude).to_radians())
+    expect degrees_apart(printed_place(pan_axis), place) < 0.001
+    altitude = truth.horizontal(object, date).1
+    expect altitude.abs() < 0.001 or goto.ends_with("below the horizon") == (altitude < 0.0)
+
+    equatorial = run_command("{command} --mount equatorial", input: input).stdout.lines()
+    (usual, flipped) = (printed_counts(equatorial[5]), printed_counts(equatorial[6]))
+    expect usual == printed_counts(goto)
+    expect truth.miss(flipped, object, date) < 0.001
+    expect ((flipped.pan - usual.pan).abs() - 180 * counts_per_degree).abs() <= 1
   })
 }

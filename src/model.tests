@@ -1,7 +1,8 @@
 // A model of the sky and of a real mount, for tests to compare the program with.
+import time
 import ./encoder { Encoder }
 import ./helpers { j2000, position }
-import ./mount { Axis, Mount, Pose, Readings, Side }
+import ./mount { Axis, Mount, Readings, Side }
 import ./pairing { Sighting }
 import ./sky { Position }
 
@@ -31,9 +32,27 @@ pub fn Target.time(self, night: u16) -> Moment {
 
 pub fn Target.position(self) -> Position { position("{@right_ascension}d", "{@declination}d") }
 
+// Returns a goto line, or a star line if there are readings.
+pub fn Target.line(self, night: u16, readings: Readings? = none) -> Text {
+  object = "{@right_ascension}d {@declination}d"
+  when = time.format(@time(night))
+  typed = readings else return "goto {object} {when}\n"
+  "star {object} {typed.pan} {typed.tilt} {when}\n"
+}
+
+// Returns the degrees between two points, each a longitude and a latitude in radians.
+pub fn degrees_apart(a: (F64, F64), b: (F64, F64)) -> F64 {
+  cosine = a.1.sin() * b.1.sin() + a.1.cos() * b.1.cos() * (a.0 - b.0).cos()
+  cosine.clamp(-1.0, 1.0).acos().to_degrees()
+}
+
+pub fn Target.in_catalog(self) -> (F64, F64) {
+  (F64(@right_ascension).to_radians(), F64(@declination).to_radians())
+}
+
 // Returns the hour angle at Greenwich and the declination, in radians. This takes sidereal time
 // from the Earth rotation angle, and precession from the IAU 2006 angles, unlike the program.
-fn Target.of_date(self, night: u16) -> (F64, F64) {
+pub fn Target.of_date(self, night: u16) -> (F64, F64) {
   days = F64(night) + F64(@seconds) / 86_400.0
   t = days / 36_525.0
   arcsecond = (1.0 / 3600.0).to_radians()
@@ -94,13 +113,11 @@ pub fn TrueMount.as_described(self) -> Mount {
 }
 
 // Returns the angle between where the mount points and where it should, in degrees.
-pub fn TrueMount.miss(self, pose: Pose, target: Target, night: u16) -> F64 {
-  pan = F64(pose.pan.count - @pan_at_north * counts_per_degree) / F64(counts_per_degree)
-  tilt = F64(pose.tilt.count - @tilt_at_level * counts_per_degree) / F64(counts_per_degree)
+pub fn TrueMount.miss(self, counts: Readings, target: Target, night: u16) -> F64 {
+  pan = F64(counts.pan - @pan_at_north * counts_per_degree) / F64(counts_per_degree)
+  tilt = F64(counts.tilt - @tilt_at_level * counts_per_degree) / F64(counts_per_degree)
   (azimuth, altitude) = @horizontal(target, night)
-  across = ((if @reverses_pan { -pan } else { pan }) - azimuth).to_radians()
-  actual = (if @reverses_tilt { -tilt } else { tilt }).to_radians()
-  wanted = altitude.to_radians()
-  cosine = actual.sin() * wanted.sin() + actual.cos() * wanted.cos() * across.cos()
-  min(cosine, 1.0).acos().to_degrees()
+  across = (if @reverses_pan { -pan } else { pan }).to_radians()
+  up = (if @reverses_tilt { -tilt } else { tilt }).to_radians()
+  degrees_apart((across, up), (azimuth.to_radians(), altitude.to_radians()))
 }
