@@ -24,7 +24,7 @@ pub table Star    | title: Str        | right_ascension: Str | declination: Str 
   betelgeuse      | "Betelgeuse"      | "05h 55m 10.3s"      | "+07d 24m 25s"
   canopus         | "Canopus"         | "06h 23m 57.1s"      | "-52d 41m 44s"
   capella         | "Capella"         | "05h 16m 41.4s"      | "+45d 59m 53s"
-  castor          | "Castor"          | "07h 34m 36s"        | "+31d 53m 18s"
+  castor          | "Castor"          | "07h 34m 35.9s"      | "+31d 53m 18s"
   deneb           | "Deneb"           | "20h 41m 25.9s"      | "+45d 16m 49s"
   denebola        | "Denebola"        | "11h 49m 03.6s"      | "+14d 34m 19s"
   diphda          | "Diphda"          | "00h 43m 35.4s"      | "-17d 59m 12s"
