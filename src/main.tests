@@ -85,6 +85,24 @@ test "a pair outside the band gives no gotos" with scenarios {
   })
 }
 
+test "without options, the band is 20° to 160° and the tolerance is 0.5°" with scenarios {
+  (catalog, reading, exit_code, complaint) = each(
+    ("20d", 200, 0, ""),
+    ("160d", 1600, 0, ""),
+    ("19.9999d", 200, 1, "too close together"),
+    ("160.0001d", 1600, 1, "too near opposite"),
+    ("89.5d", 900, 0, ""),
+    ("89.4999d", 900, 0, "warning: the measured separation is off by 0.5001°"),
+  )
+  when = "2000-01-01T12:00:00Z"
+  input = "star {catalog} 0d 0 0 {when}\nstar 0d 0d {reading} 0 {when}\n"
+  with_tool(() => {
+    result = run_command("align --counts 3600", input: input)
+    expect result.exit_code == exit_code and result.stderr.contains(complaint)
+    expect (result.stderr == "") == (complaint == "")
+  })
+}
+
 test "a bad line is reported, and the rest are still answered" with scenarios {
   error = "twostar: line 1: 1h 60m: minutes and seconds have to be under 60\n"
   with_tool(() => {
