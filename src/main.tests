@@ -275,5 +275,8 @@ test "after good sightings, the printed counts point at the object" (
     expect usual == printed_counts(goto)
     expect truth.miss(flipped, object, date) < 0.001
     expect ((flipped.pan - usual.pan).abs() - 180 * counts_per_degree).abs() <= 1
+    from_pole = transcript.degrees(equatorial[4], "Pan axis:       ")
+    latitude = if equatorial[4].contains("south") { from_pole - 90.0 } else { 90.0 - from_pole }
+    expect from_pole <= 90.0 and (latitude - F64(truth.latitude)).abs() < 0.001
   })
 }
