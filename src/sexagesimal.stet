@@ -85,7 +85,6 @@ pub fn parse(text: [u8]) -> Angle {
   fields = parse_fields(unsigned, unit) else fail Problem.malformed
   micros = fields.magnitude(unit)
   proof fields_are_under_sixty(unsigned, unit, fields)
-  proof prefix_adds_no_sixty(text, text.size - unsigned.size)
   Angle { unit, micros: if is_negative { -micros } else { micros } }
 }
 

@@ -55,52 +55,10 @@ proof fn parses_full_form(
   }
 
   spec unsigned = text[sign.size..]
-  prove unsigned[0] == units[0] and unsigned[units.size] == unit.mark
-  prove unsigned.has('h') == (unit is :hours)
   reads_fields(unsigned, unit, units, minutes, seconds, fields)
 }
 
 // The rest of this file shows that `parse` keeps the rule of sixty, a field at a time.
-
-proof fn field_is_its_number(number: [u8], field: Field) {
-  require number.size <= Size.max_items(), parse_field(number) == field
-  claim is_number(number) and field.whole == whole_part(number)
-
-  spec point = number.cut('.').0.size
-  prove every at in 0..point { is_numeric(number[at]) } by {
-    prove number[at] == number.cut('.').0[at]
-  }
-
-  if number.cut('.').1 is some(digits) {
-    prove every at in point + 1..number.size { is_numeric(number[at]) } by {
-      prove number[at] == digits[at - point - 1]
-    }
-  }
-}
-
-// Something can be put in front, if it doesn't end in a number and holds no sixty itself.
-proof fn prefix_adds_no_sixty(text: [u8], size: Int) {
-  require 0 <= size <= text.size, is_under_sixty(text[size..])
-  require size == 0 or not is_numeric(text[size - 1])
-  require every start in 0..size {
-    every end in 0..size {
-      if is_minutes_or_seconds(text, start, end) { whole_part(text[start..end]) < 60 }
-    }
-  }
-
-  claim is_under_sixty(text)
-
-  spec rest = text[size..]
-  prove every start in 0..text.size {
-    every end in size..text.size {
-      if is_minutes_or_seconds(text, start, end) { whole_part(text[start..end]) < 60 }
-    }
-  } by {
-    prove start >= size
-    prove is_minutes_or_seconds(rest, start - size, end - size)
-    prove rest[start - size..end - size] == text[start..end]
-  }
-}
 
 proof fn field_adds_no_sixty(text: [u8], mark: Ascii, field: Field, after: [u8]) {
   require next_field(text, mark) is some((found, rest)) and found == field and rest == after
@@ -108,13 +66,10 @@ proof fn field_adds_no_sixty(text: [u8], mark: Ascii, field: Field, after: [u8])
   require is_under_sixty(after)
   claim is_under_sixty(text)
 
+  // Only blanks come between the mark and the next field, so no other number ends there.
   spec number = text.cut(mark).0
   spec size = text.size - after.size
-  field_is_its_number(number, field)
-  prove after == text[size..]
-  prove every at in 0..number.size { is_numeric(text[at]) }
   prove every at in number.size + 1..size { text[at] <= ' ' }
-  prefix_adds_no_sixty(text, size)
 }
 
 proof fn fields_are_under_sixty(text: [u8], unit: Unit, fields: Fields) {

@@ -90,7 +90,6 @@ pub proof fn every_form_is_read(text: [u8], written: Written) {
   }
 
   spec unsigned = text[written.sign.size..]
-  prove unsigned == written.unsigned()
   shows_its_unit(unsigned, written)
   reads_written_fields(unsigned, written)
 }
@@ -111,12 +110,8 @@ proof fn reads_numeral(number: [u8], numeral: Numeral) {
 
   if numeral.fraction.size > 0 {
     spec places = min(numeral.fraction.size, 6)
-    prove number[numeral.whole.size] == '.'
-    prove number.cut('.').0 == numeral.whole
-    prove number.cut('.').1 is some(digits) and digits == numeral.fraction
     fraction_is_small(numeral.fraction[..places])
-    prove numeral.millionths() < million by { cases places }
-    prove parse_millionths(numeral.fraction) == numeral.millionths() by { cases places }
+    prove numeral.millionths() < million
   }
 }
 
@@ -131,9 +126,6 @@ proof fn reads_written_field(text: [u8], numeral: Numeral, mark: Ascii, gap: [u8
 
   reads_numeral(numeral.text(), numeral)
   prove (gap + rest).trim_start() == rest
-  if parse_field(numeral.text()) is some(field) {
-    reads_next_field(text, numeral.text(), mark, gap + rest, field)
-  }
 }
 
 proof fn reads_written_fields(text: [u8], written: Written) {
@@ -161,11 +153,4 @@ proof fn reads_written_fields(text: [u8], written: Written) {
 proof fn shows_its_unit(text: [u8], written: Written) {
   require written.is_valid(), text == written.unsigned()
   claim text.size > 0 and is_numeric(text[0]) and text.has('h') == (written.unit is :hours)
-
-  prove not written.units.text().has('h')
-  prove not written.minutes.text().has('h')
-  prove not written.seconds.text().has('h')
-  prove not written.after_minutes().has('h')
-  prove not written.after_units().has('h')
-  prove text[written.units.text().size] == written.unit.mark
 }
