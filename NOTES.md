@@ -9,9 +9,11 @@
   included, and 0.5°. Options change them.
 - **Which error are the readings reproduced within?** Near the zenith or the pole, a small miss on
   the sky is a large turn of the first axis. So the error is reported for each axis as well as on
-  the sky, and the rule is about the figures for the axes.
+  the sky, and the rule is about the figures for the axes. A star on the pan axis fixes no pan, so
+  even a perfect sighting of one can report a pan error of up to 180°.
 - **Which catalog?** The spec names none. The fifty stars in src/stars.stet were entered without a
-  published catalog to hand, so they should be compared with one.
+  published catalog to hand, as were the figures that src/stars.tests compares them with, so they
+  should be compared with one.
 
 ## Rules that must always hold
 1. A count that I'm told to drive to is one that my encoder can show, and it's the count nearest
@@ -20,7 +22,7 @@
    back to me reads as the same angle.
 3. I'm never aligned on two stars whose catalog separation is outside the band.
 4. A goto to either alignment star, at the time that I sighted it, gives the readings that I typed,
-   to within the reported error.
+   to within the reported error, and that error is no more than the gotos really miss by.
 5. I'm warned whenever the separation that I measured is off by more than the tolerance.
 6. After good sightings, a goto points at the object, however my mount stands and however much
    later it is.
@@ -39,6 +41,7 @@
 - A star may be sighted with the tube tilted past the zenith or the pole. A goto uses the same side
   as the nearer alignment star. An equatorial mount is also given the other side, as "or flipped".
 - An altazimuth goto below the mount's level is still printed, and is marked "below the horizon".
+  One whose tilt rounds to level isn't marked.
 - In a sexagesimal angle only the last field may have a fraction, and digits after the sixth place
   are dropped. A right ascension is under 24h, and a declination is from -90° to 90°.
 - Mistakes and warnings go to standard error with their line's number, and later lines are still

@@ -54,22 +54,40 @@ output was lost.
 
 ## What's proved, and what's tested
 Proved, for every input:
-- A goto's count is from 0 to the counts per revolution minus one, and no other count is nearer its
-  angle in degrees, going around the circle.
-- An angle with all three fields in whole numbers is refused if its minutes or seconds are sixty or
-  more. The same check is proved for the numbers that are read from any other form, but that reading
-  is only tested.
+- A goto's count, flipped or not, is from 0 to the counts per revolution minus one, and no other
+  count is nearer its angle in degrees, going around the circle.
+- No text is read as an angle if it has sixty or more minutes or seconds, whatever its form.
+- An angle with less than that, of at most a turn, is read as its value to six places. That holds
+  with or without a sign, spaces, the later fields or a fraction in the last one.
 - A sexagesimal angle that's printed reads back as the same angle.
-- A pair is accepted just when its catalog and expected separations are in the band, and its readings
-  aren't the same direction or opposite ones. A refused pair leaves no alignment to use.
+- A reading is accepted just when its encoder can show it, and is the count that was typed.
+- A star pairs with the one before it. The pair is accepted just when its catalog and expected
+  separations are in the band, and its readings aren't the same direction or opposite ones. A refused
+  pair leaves no alignment to use, and a goto or a line that can't be read changes nothing.
 - An accepted pair gets a warning just when its measured separation is off by more than the tolerance.
 - A goto to either alignment star, at the time of its sighting, is within the pan and tilt errors of
-  its readings, in degrees and in counts. The errors are measured from those two gotos, so this
-  doesn't say that they're small.
+  its readings, in degrees and in counts. No smaller figures would cover both gotos, so the errors
+  are exactly the larger misses. That the misses are small is only tested.
+- The goto, "or flipped", "Separation" and "Pointing error" lines, and the warning, hold exactly
+  those figures, each in its place. Every answer is printed as it is, and every warning is given,
+  unless output is lost.
+
+Those proofs begin once a line has been split into its object, readings and time. They take the
+separations and a goto's angles as the trigonometry gives them, and don't rule out a crash.
 
 Only tested:
 - All of the trigonometry, including the separations themselves. Sidereal time and precession match
-  textbook examples, and the error on the sky is half the separation's mismatch. On simulated mounts
-  that stand any way at all, gotos after exact sightings land within 0.001° of an independent model's.
-- Reading the lines and options, and putting the proved figures into the printed text.
-- The stars' coordinates, only by the distances between eight well-known pairs.
+  textbook examples. On simulated mounts that stand any way at all, the printed gotos after exact
+  sightings, flipped or not, land within 0.001° of an independent model's. The "Pan axis" line and
+  "below the horizon" are compared with that model too.
+- The size of the errors. The one on the sky is half the separation's mismatch, and the tilt error
+  is no more than that, apart from rounding. The pan error is no more than that miss can cause at
+  the star's distance from the pan axis, which is up to 180° for a star that's right beside it.
+- Splitting a line, turning °, ' and " into letters, and reading names, times and options.
+- The printed names and times, the wording of refusals, and the exit codes.
+- The stars' coordinates. All fifty match second entries to the last digit, and their galactic
+  coordinates to 0.01°. Those figures were written from memory too, so they catch a slip, but
+  aren't a check against a published catalog.
+
+Checked as it runs: the program stops, and prints no figure, if the trigonometry ever gives an angle
+that isn't finite, or an accepted pair fixes no rotation. No input is known to cause that.
