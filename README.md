@@ -57,8 +57,8 @@ Proved, for every input:
 - A goto's count, flipped or not, is from 0 to the counts per revolution minus one, and no other
   count is nearer its angle in degrees, going around the circle.
 - No text is read as an angle if it has sixty or more minutes or seconds, whatever its form.
-- An angle with less than that, of at most a turn, is read as its value to six places. That holds
-  with or without a sign, spaces, the later fields or a fraction in the last one.
+- An angle of at most a turn, with minutes and seconds under sixty, is read as its value, to six
+  places. That holds with or without a sign, spaces, the later fields or a fraction in the last one.
 - A sexagesimal angle that's printed reads back as the same angle.
 - A reading is accepted just when its encoder can show it, and is the count that was typed.
 - A star pairs with the one before it. The pair is accepted just when its catalog and expected
