@@ -40,3 +40,14 @@ if [ -e /dev/full ]; then
   [ "$code" = 3 ]
   grep -q 'output was lost' err
 fi
+
+# So does a warning that's lost, and no goto is given on the alignment that it was about.
+if [ -e /dev/full ]; then
+  printf '%s\n' "$stars" 'goto Vega now' | sed 's/7169/7569/' > doubtful
+  "$PROGRAM" align --counts 10000 doubtful > out 2> err
+  grep -q 'warning: the measured separation is off by 4.2408' err
+  code=0
+  "$PROGRAM" align --counts 10000 doubtful > out 2> /dev/full || code=$?
+  [ "$code" = 3 ] || { echo "a lost warning exited with $code"; exit 1; }
+  [ "$(grep -c '^Vega at ' out)" = 0 ]
+fi
