@@ -2,6 +2,7 @@
 import cli
 import io
 import system
+import unix { Stderr }
 import ./degrees { Degrees }
 import ./encoder { CountsPerTurn, Encoder }
 import ./mount { Axis, Mount }
@@ -63,12 +64,22 @@ fn print(text: Str) {
   io.write_stdout(text) catch e { fail OutputLost { reason: "{e}" } }
 }
 
-fn complain(message: Str) { Log.line("twostar: {system.unquoted_line(message)}") }
+fn complain(message: Str) {
+  claim if succeeds { Stderr.write("twostar: {system.unquoted_line(message)}\n") returned :done }
+
+  Log.line("twostar: {system.unquoted_line(message)}")
+}
 
 fn warn(line_number: Int, warning: Str) {
-  claim Log.line called
+  claim if succeeds { complain("line {line_number}: warning: {warning}") returned _ }
 
   complain("line {line_number}: warning: {warning}")
+}
+
+fn refuse(line_number: Int, reason: Str) {
+  claim if succeeds { complain("line {line_number}: {reason}") returned _ }
+
+  complain("line {line_number}: {reason}")
 }
 
 // Answers each line as it arrives, and carries on after a mistake, since the user may be typing at
@@ -78,19 +89,26 @@ fn run_session(take input: io.Reader, setup: Setup) -> u8 {
   claim before print(text) { last Session.answer returned reply and text == reply.text }
   claim never uses Stdout except [print]
 
-  // No reply and no warning is left out, unless output is lost.
+  // Every reply, warning and refusal is written in full, or else the session fails.
   claim after Session.answer returned reply { print(text: reply.text) called }
+  claim if succeeds { print never failed }
   claim if succeeds {
     after Session.answer returned reply {
-      if reply.warning is some(warning) { warn(warning: warning) called }
+      if reply.warning is some(warning) { warn(warning: warning) returned _ }
     }
   }
+  claim if succeeds {
+    after Session.answer failed invalid { refuse(reason: invalid.message) returned _ }
+  }
+
+  // The log drops a line that it can't write, without saying so.
+  claim never uses Log
 
   var session = Session(setup), line_number = 0, has_refused = false
   input.each_line(line => {
     line_number += 1
     reply = session.answer(line, Clock.now()) catch invalid {
-      complain("line {line_number}: {invalid.message}")
+      refuse(line_number, invalid.message)
       has_refused = true
       return
     }
