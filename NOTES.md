@@ -45,4 +45,4 @@
 - In a sexagesimal angle only the last field may have a fraction, and digits after the sixth place
   are dropped. A right ascension is under 24h, and a declination is from -90° to 90°.
 - Mistakes and warnings go to standard error with their line's number, and later lines are still
-  answered.
+  answered. If one can't be written, the command stops there, as it does for any lost output.

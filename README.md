@@ -50,7 +50,7 @@ near the pole.
 
 It exits with 0 if it aligned and answered every line, even with a warning. It exits with 1 if a
 line or a pair was refused or there was no pair, 2 for a bad option or unreadable input, and 3 if
-output was lost.
+an answer, a warning or a refusal couldn't be written.
 
 ## What's proved, and what's tested
 Proved, for every input:
@@ -69,8 +69,8 @@ Proved, for every input:
   its readings, in degrees and in counts. No smaller figures would cover both gotos, so the errors
   are exactly the larger misses. That the misses are small is only tested.
 - The goto, "or flipped", "Separation" and "Pointing error" lines, and the warning, hold exactly
-  those figures, each in its place. Every answer is printed as it is, and every warning is given,
-  unless output is lost.
+  those figures, each in its place.
+- Every answer, warning and refusal is written in full, or else the session ends in failure.
 
 Those proofs begin once a line has been split into its object, readings and time. They take the
 separations and a goto's angles as the trigonometry gives them, and don't rule out a crash.

@@ -65,13 +65,19 @@ fn print(text: Str) {
 }
 
 fn complain(message: Str) {
-  claim if succeeds { Stderr.write("twostar: {system.unquoted_line(message)}\n") returned :done }
+  claim if succeeds {
+    Stderr.write("twostar: {system.unquoted_line(message)}\n") returned :done
+  }
 
-  Log.line("twostar: {system.unquoted_line(message)}")
+  if Stderr.write("twostar: {system.unquoted_line(message)}\n") is :failed(reason) {
+    fail OutputLost { reason: "standard error: {reason}" }
+  }
 }
 
 fn warn(line_number: Int, warning: Str) {
-  claim if succeeds { complain("line {line_number}: warning: {warning}") returned _ }
+  claim if succeeds {
+    complain("line {line_number}: warning: {warning}") returned _
+  }
 
   complain("line {line_number}: warning: {warning}")
 }
@@ -97,12 +103,13 @@ fn run_session(take input: io.Reader, setup: Setup) -> u8 {
       if reply.warning is some(warning) { warn(warning: warning) returned _ }
     }
   }
+
   claim if succeeds {
     after Session.answer failed invalid { refuse(reason: invalid.message) returned _ }
   }
 
-  // The log drops a line that it can't write, without saying so.
-  claim never uses Log
+  // Log.line and io.report drop a line that they can't write, without saying so.
+  claim never uses Log except [complain]
 
   var session = Session(setup), line_number = 0, has_refused = false
   input.each_line(line => {
@@ -118,7 +125,9 @@ fn run_session(take input: io.Reader, setup: Setup) -> u8 {
   })
 
   if has_refused { return 1 }
-  if session.is_aligned() { 0 } else { io.report(1, "twostar: an alignment needs two star lines") }
+  if session.is_aligned() { return 0 }
+  complain("an alignment needs two star lines")
+  1
 }
 
 fn run(command: Command) -> u8 {

@@ -50,4 +50,11 @@ if [ -e /dev/full ]; then
   "$PROGRAM" align --counts 10000 doubtful > out 2> /dev/full || code=$?
   [ "$code" = 3 ] || { echo "a lost warning exited with $code"; exit 1; }
   [ "$(grep -c '^Vega at ' out)" = 0 ]
+
+  # The same goes for the reason that a line or the whole input was refused.
+  for lines in 'star Sirus 0 0 now' ''; do
+    code=0
+    echo "$lines" | "$PROGRAM" align --counts 10000 2> /dev/full || code=$?
+    [ "$code" = 3 ] || { echo "a lost refusal exited with $code"; exit 1; }
+  done
 fi
