@@ -63,7 +63,7 @@ Proved, for every input:
 - A reading is accepted just when its encoder can show it, and is the count that was typed.
 - A star pairs with the one before it. The pair is accepted just when its catalog and expected
   separations are in the band, and its readings aren't the same direction or opposite ones. A refused
-  pair leaves no alignment to use, and a goto or a line that can't be read changes nothing.
+  pair leaves no alignment to use, and a goto, a comment or a line that can't be read changes nothing.
 - An accepted pair gets a warning just when its measured separation is off by more than the tolerance.
 - A goto to either alignment star, at the time of its sighting, is within the pan and tilt errors of
   its readings, in degrees and in counts. No smaller figures would cover both gotos, so the errors

@@ -35,8 +35,11 @@ pub fn Session.answer(edit self, line: [u8], now: Moment) -> Reply {
   spec asked = request.parse(line, (old @setup).mount, now)
   claim @setup == old @setup
 
-  // A line that can't be read changes nothing.
+  // A line that can't be read changes nothing, and nor does a blank line or a comment.
   claim if asked fails _ { fails and identical(self, old self) }
+  claim if asked returns none {
+    succeeds and result == Reply {} and identical(self, old self)
+  }
 
   // A goto is answered just when there's an alignment, for the object and the time in the line.
   claim if asked returns some(:goto(object, time)) {
@@ -66,7 +69,7 @@ pub fn Session.answer(edit self, line: [u8], now: Moment) -> Reply {
               .map(amount => report.mismatch(amount, @setup.tolerance))
         }
       } else {
-        succeeds and @alignment is none
+        succeeds and @alignment is none and result == Reply { text: "Sighted {object.label}.\n" }
       }
   }
 

@@ -95,6 +95,17 @@ test "a mistyped line changes nothing" {
   expect session.type_in("goto Deneb now") == before
 }
 
+test "a blank line or a comment gets no reply, and changes nothing" {
+  aside = each("", "  ", "# star Sirius 0 0 now")
+  var session = start()
+  _ = session.type_in("star Vega 0 0 now")
+  expect session.type_in(aside) == Reply {}
+  expect session.type_in("star Castor 1080 0 now").text.starts_with("Aligned on Vega and Castor.")
+  before = session.type_in("goto Deneb now")
+  expect session.type_in(aside) == Reply {}
+  expect session.type_in("goto Deneb now") == before
+}
+
 test "each refusal gives its reason" {
   (line, reason) = each(
     (
