@@ -30,6 +30,11 @@ const symbols: [(Str, Str); 6] = [
 
 // Returns none for a line that's blank or only a comment.
 pub fn parse(line: [u8], mount: Mount, now: Moment) -> Request? {
+  // Each reading is checked against its own axis's encoder.
+  claim if succeeds and result is some(:star(_, readings, _)) {
+    mount.pan.encoder.can_show(readings.pan) and mount.tilt.encoder.can_show(readings.tilt)
+  }
+
   text = line.cut('#').0.utf8() else fail Invalid { message: "the line isn't UTF-8" }
   words = text.words().list()
   verb = try words.first()
