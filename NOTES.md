@@ -11,6 +11,11 @@
   the sky is a large turn of the first axis. So the error is reported for each axis as well as on
   the sky, and the rule is about the figures for the axes. A star on the pan axis fixes no pan, so
   even a perfect sighting of one can report a pan error of up to 180°.
+- **Should a wrong-way encoder be caught?** Two stars can't show one. With Polaris and Capella on an
+  equatorial mount whose pan counts backward, the "Pan axis" line is 0.7° from the pole, there's no
+  warning, and a goto to Deneb misses by 62°. README.md tells the user to try a third star. The
+  command could instead warn of a pair that hides the mistake, but then every equatorial alignment
+  on Polaris would get that warning.
 - **Which catalog?** The spec names none. The fifty stars in src/stars.stet were entered without a
   published catalog to hand, as were the figures that src/stars.tests compares them with, so they
   should be compared with one.

@@ -44,9 +44,14 @@ The *pointing error* is the most by which a goto to either star misses its readi
 can be further off: refraction, flexure, axes that aren't square and the stars' own motion aren't
 modeled.
 
-**Check the "Pan axis" line.** An encoder that counts the wrong way fits two stars just as well, but
-every other goto is then wrong. The line should be near where you are, or with `--mount equatorial`,
-near the pole.
+**Try a third star before you trust a new setup.** An encoder that counts the wrong way fits two
+stars just as well, with no warning, but other gotos are then wrong. So go to a star that's well off
+the line through the first two.
+
+The "Pan axis" line often shows that mistake too. It should be near where you are, or with
+`--mount equatorial`, near the *north* pole, even if you're south of the equator. But it can look
+right regardless if the two stars line up with the pan axis, as Polaris and any other star do on an
+equatorial mount, or if both have a tilt of almost 0.
 
 It exits with 0 if it aligned and answered every line, even with a warning. It exits with 1 if a
 line or a pair was refused or there was no pair, 2 for a bad option or unreadable input, and 3 if

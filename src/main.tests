@@ -59,6 +59,27 @@ test "an equatorial mount is told how far its axis is from the pole" with scenar
   })
 }
 
+test "with Polaris in the pair, only a third star shows that pan counts the wrong way"
+    with scenarios {
+  // This equatorial mount is right on the pole, and its pan counts backward. A separate calculation
+  // gave these readings, and the counts 2630.9 and 1260.5 for Deneb.
+  input = """
+    star Polaris 5409 2483 2027-01-07T19:00:00Z
+    star Capella 6307 1278 2027-01-07T19:02:00Z
+    goto Deneb 2027-01-07T19:15:00Z
+    """
+  (option, from_pole, deneb) = each(
+    ("--reverse-pan", "0.0076°", Readings { pan: 2631, tilt: 1261 }),
+    ("", "0.6674°", Readings { pan: 15, tilt: 1274 }),
+  )
+  with_tool(() => {
+    result = run_command("align --counts 10000 --mount equatorial {option}", input: input)
+    expect result.exit_code == 0 and result.stderr == ""
+    expect result.stdout.contains("{from_pole} from the north celestial pole")
+    expect printed_counts(result.stdout.lines()[5]) == deneb
+  })
+}
+
 test "a warning goes to standard error, and isn't a failure" with scenarios {
   warning = "twostar: line 2: warning: the measured separation is off by 0.0030°, and the "
     + "tolerance is 0.0010°. Check the stars, the readings and the times\n"

@@ -27,8 +27,8 @@ fn pose_text(pose: Pose) -> Text {
     + "tilt {shown(pose.tilt.angle)} (count {pose.tilt.count})"
 }
 
-// An encoder that counts the wrong way fits two stars just as well, as a mirror image. This line is
-// the user's way to notice.
+// An encoder that counts the wrong way fits two stars just as well, as a mirror image. This line
+// shows that, unless the mirror leaves the pan axis where it was.
 fn pan_axis_text(axis: Direction, kind: MountKind) -> Text {
   latitude = degrees.from_radians(sky.latitude(axis))
   longitude = degrees.from_radians(sky.longitude(axis))
