@@ -16,6 +16,13 @@
   warning, and a goto to Deneb misses by 62°. README.md tells the user to try a third star. The
   command could instead warn of a pair that hides the mistake, but then every equatorial alignment
   on Polaris would get that warning.
+- **Should an altazimuth goto ever be past the zenith?** A star that's read even 0.1° past it sends
+  every object nearer that star to the far side, as in a tilt of 141° in place of 39°. That points
+  at the object, but many mounts can't get there, and only an equatorial one is given both sides.
+  The other side could be printed too whenever the tilt is past the zenith.
+- **Should typing a star again correct it?** After a warning, a corrected line for the second star
+  pairs with the line that it corrects. That's refused as too close, and the first star has to be
+  typed again. It could instead replace the earlier sighting of the same star.
 - **Which catalog?** The spec names none. The fifty stars in src/stars.stet were entered without a
   published catalog to hand, as were the figures that src/stars.tests compares them with, so they
   should be compared with one.

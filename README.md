@@ -88,7 +88,8 @@ Only tested:
 - The size of the errors. The one on the sky is half the separation's mismatch, and the tilt error
   is no more than that, apart from rounding. The pan error is no more than that miss can cause at
   the star's distance from the pan axis, which is up to 180° for a star that's right beside it.
-- Splitting a line, turning °, ' and " into letters, and reading names, times and options.
+- Taking the input a line at a time, splitting a line, turning °, ' and " into letters, and reading
+  names, times and options.
 - The printed names and times, the wording of refusals, and the exit codes.
 - The stars' coordinates. All fifty match second entries to the last digit, and their galactic
   coordinates to 0.01°. Those figures were written from memory too, so they catch a slip, but
