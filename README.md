@@ -40,6 +40,11 @@ The *expected* separation is the catalog's, allowing for the sky's turn between 
 pair is refused unless both are from 20° to 160°. There's a warning if the measured one is more than
 0.5° from the expected one. `out/twostar align --help` has the options for those and for the mount.
 
+**To correct the latest star,** centre it again and type a new line for it, as often as you like.
+That replaces the sighting, and pairs with the same star as before, even if that pair was refused.
+Its name or its coordinates will do, so long as the catalog separation rounds to 0.0000°. A line for
+any other star, including the earlier one of the pair, is a new sighting and pairs with the latest.
+
 The *pointing error* is the most by which a goto to either star misses its readings. Other objects
 can be further off: refraction, flexure, axes that aren't square and the stars' own motion aren't
 modeled.
@@ -53,9 +58,9 @@ The "Pan axis" line often shows that mistake too. It should be near where you ar
 right regardless if the two stars line up with the pan axis, as Polaris and any other star do on an
 equatorial mount, or if both have a tilt of almost 0.
 
-It exits with 0 if it aligned and answered every line, even with a warning. It exits with 1 if a
-line or a pair was refused or there was no pair, 2 for a bad option or unreadable input, and 3 if
-an answer, a warning or a refusal couldn't be written.
+It exits with 0 if it aligned and answered every line, even with a warning or a correction. It exits
+with 1 if a line or a pair was refused (even if you then corrected it) or there was no pair, 2 for a
+bad option or unreadable input, and 3 if an answer, a warning or a refusal couldn't be written.
 
 ## What's proved, and what's tested
 Proved, for every input:
@@ -66,9 +71,11 @@ Proved, for every input:
   places. That holds with or without a sign, spaces, the later fields or a fraction in the last one.
 - A sexagesimal angle that's printed reads back as the same angle.
 - A reading is accepted just when its encoder can show it, and is the count that was typed.
-- A star pairs with the one before it. The pair is accepted just when its catalog and expected
-  separations are in the band, and its readings aren't the same direction or opposite ones. A refused
-  pair leaves no alignment to use, and a goto, a comment or a line that can't be read changes nothing.
+- A star pairs with the one before it, unless their catalog separation is 0.0000°. Then it replaces
+  that one, and pairs with the same star as that did, if there was one.
+- A pair, corrected or not, is accepted just when its catalog and expected separations are in the
+  band, and its readings aren't the same direction or opposite ones. A refused pair leaves no
+  alignment to use, and a goto, a comment or a line that can't be read changes nothing.
 - An accepted pair gets a warning just when its measured separation is off by more than the tolerance.
 - A goto to either alignment star, at the time of its sighting, is within the pan and tilt errors of
   its readings, in degrees and in counts. No smaller figures would cover both gotos, so the errors

@@ -32,6 +32,12 @@ pub fn Target.time(self, night: u16) -> Moment {
 
 pub fn Target.position(self) -> Position { position("{@right_ascension}d", "{@declination}d") }
 
+// Whole degrees that differ are the same place only at a pole.
+pub fn Target.is_same_object(self, other: Target) -> Bool {
+  @declination == other.declination
+    and (@right_ascension == other.right_ascension or @declination.abs() == 90)
+}
+
 // Returns a goto line, or a star line if there are readings.
 pub fn Target.line(self, night: u16, readings: Readings? = none) -> Text {
   object = "{@right_ascension}d {@declination}d"

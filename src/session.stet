@@ -5,16 +5,26 @@ import ./mount { Mount }
 import ./pairing { Band, Separations, Sighting }
 import ./report { MountKind }
 import ./request { Invalid }
-import ./sky
+import ./sky { Position }
 
 pub data Setup { mount: Mount, kind: MountKind, band: Band, tolerance: Arc }
 
 data Sighted { label: Text, sighting: Sighting }
 
-pub type Session { setup: Setup, latest: Sighted? = none, alignment: Alignment? = none }
-  // An alignment is for the user's mount and the latest star, and its pair is in the band.
+pub type Session {
+  setup: Setup,
+  // The star that the latest one was paired with, even if that pair was refused.
+  earlier: Sighted? = none,
+  latest: Sighted? = none,
+  alignment: Alignment? = none,
+}
+  claim if @latest is none { @earlier is none }
+
+  // An alignment is for the user's mount and those two stars, and its pair is in the band.
   claim if @alignment is some(current) {
     current.mount == @setup.mount
+      and @earlier is some(before)
+      and before.sighting == current.first
       and @latest is some(star)
       and star.sighting == current.second
       and @setup.band.min
@@ -30,6 +40,14 @@ pub data Reply { text: Text = "", warning: Text? = none }
 pub fn Session.new(setup: Setup) -> Session { Session { setup } }
 
 pub fn Session.is_aligned(self) -> Bool { @alignment is not none }
+
+// The star that a sighting of `position` pairs with. That's the latest one, unless it's the same
+// object, when the sighting takes over its partner.
+spec fn Session.partner_for(self, position: Position) -> Sighted? {
+  latest = try @latest
+  apart = sky.separation(latest.sighting.position.catalog_direction(), position.catalog_direction())
+  if apart.units == 0 { @earlier } else { latest }
+}
 
 pub fn Session.answer(edit self, line: [u8], now: Moment) -> Reply {
   spec asked = request.parse(line, (old @setup).mount, now)
@@ -51,11 +69,12 @@ pub fn Session.answer(edit self, line: [u8], now: Moment) -> Reply {
       }
   }
 
-  // A star pairs with the one before it, and the reply is the report on that pair.
+  // A star becomes the latest, and the reply is the report on it and its partner.
   claim if asked returns some(:star(object, readings, time)) {
     spec sighting = Sighting { position: object.position, readings, time }
     @latest == Sighted { label: object.label, sighting }
-      and if (old @latest) is some(before) {
+      and @earlier == (old self).partner_for(object.position)
+      and if @earlier is some(before) {
         spec apart = Separations.of(@setup.mount, before.sighting, sighting)
         if apart.refusal(@setup.band) is not none {
           fails and @alignment is none
@@ -88,11 +107,15 @@ pub fn Session.answer(edit self, line: [u8], now: Moment) -> Reply {
   }
 }
 
-// Aligns on this star and the one before it.
+// Aligns on this star and the one before it. If it corrects the latest sighting, that one is
+// forgotten.
 fn Session.sight(edit self, star: Sighted) -> Reply {
   // A refused pair leaves no alignment, since the mount may have been moved after an earlier one.
   claim if fails { @alignment is none }
-  claim if succeeds { (@alignment is none) == ((old @latest) is none) }
+  claim if succeeds {
+    (@alignment is none) == ((old self).partner_for(star.sighting.position) is none)
+  }
+
   claim if @alignment is some(current) {
     @setup.band.min
       <= sky.separation(
@@ -110,7 +133,12 @@ fn Session.sight(edit self, star: Sighted) -> Reply {
   }
 
   @alignment = none
-  before = replace(edit @latest, star) else return Reply { text: "Sighted {star.label}.\n" }
+  if replace(edit @latest, star) is some(previous)
+      and not previous.sighting.position.is_same_object(star.sighting.position) {
+    @earlier = previous
+  }
+
+  before = @earlier else return Reply { text: "Sighted {star.label}.\n" }
   pair = "{before.label} and {star.label}"
   fitted = align(@setup.mount, @setup.band, before.sighting, star.sighting) catch refusal {
     fail Invalid { message: "{pair} are {report.refusal(refusal, @setup.band)}" }

@@ -86,6 +86,87 @@ test "a refused pair ends the alignment, and the next star pairs with the latest
   expect session.type_in("star Sirius 1570 0 now").text.starts_with("Aligned on Pollux and Sirius.")
 }
 
+test "an object is the same however it's typed, to four places of a degree" {
+  (first, second) = each(
+    ("Vega", "VEGA"),
+    ("Vega", "18h 36m 56.3s +38d 47m 01s"),
+    ("279.23458d 38.78361d", "Vega"),
+    ("6h 10d", "90d 10.000049d"),
+    ("0h 0d", "359.99996d -0d"),
+    ("0h 90d", "13h 90d"),
+  )
+  var session = start()
+  _ = session.type_in("star {first} 0 0 now")
+
+  // By then the sky has carried the object far from where it was.
+  reply = session.type_in("star {second} 600 0 2000-01-01T16:00:00Z")
+  expect reply.text.starts_with("Sighted ") and reply.warning is none
+  expect not session.is_aligned()
+}
+
+test "an object that's any further off is another star, and too close" {
+  var session = start()
+  _ = session.type_in("star 6h 10d 0 0 now")
+  expect session.refusal("star 6h 10.000051d 0 0 now").contains("they're 0.0001° apart")
+}
+
+test "a star may be corrected again and again, whatever became of its pair" {
+  var session = start()
+  _ = session.type_in("star 6h 0d 0 0 now")
+  for _ in 0..3 {
+    expect session.refusal("star 0h 0d 0 0 now").contains("fixes no rotation")
+    expect not session.is_aligned()
+    expect session.refusal("star 0h 0d 900 0 2000-01-01T17:00:00Z").contains("too near opposite")
+    expect session.type_in("star 0h 0d 906 0 now").warning is not none
+    expect session.refusal("star 0h 0d 9000 0 now").starts_with("the pan reading is 9000")
+    reply = session.type_in("star 0h 0d 900 0 now")
+    expect reply.text.starts_with("Aligned on 06h") and reply.warning is none
+  }
+}
+
+test "a correction keeps its partner, even one that's too close" {
+  var session = start()
+  _ = session.type_in("star Vega 0 0 now")
+  _ = session.type_in("star Castor 1080 0 now")
+  for pan in [1100, 1570] {
+    expect session.refusal("star Pollux {pan} 0 now")
+      .starts_with("Castor and Pollux are too close together")
+  }
+}
+
+// Castor and Pollux are too close together, and the other pairs are in the band.
+type KnownStar = vega | castor | pollux | sirius
+type QuarterTurns = Int where 0 <= it < 4
+
+data Typed { star: KnownStar, pan: QuarterTurns, tilt: QuarterTurns, minutes: u8 }
+
+// Returns all that the user is told of the star, and then of a goto.
+fn Session.transcript(edit self, typed: Typed) -> Text {
+  when = moment("2000-01-01T12:00:00Z") + Duration.from_seconds(60 * Int(typed.minutes))
+  star = "star {typed.star.name} {900 * typed.pan} {899 * typed.tilt} {when}"
+  var told = ""
+  for line in [star, "goto Deneb now"] {
+    reply = @type_in(line) catch invalid { Reply { text: "refused: {invalid.message}\n" } }
+    told.add("{reply.text}{reply.warning else ""}\n")
+  }
+
+  told
+}
+
+test "a star is answered as if it and the last other star were all that had been typed" (
+  lines: List<Typed>,
+) {
+  var session = start()
+  for at, typed in lines {
+    var fresh = start()
+    if lines[..at].last_where(other => other.star != typed.star) is some(partner) {
+      _ = fresh.transcript(partner)
+    }
+
+    expect session.transcript(typed) == fresh.transcript(typed)
+  }
+}
+
 test "a mistyped line changes nothing" {
   var session = start()
   _ = session.type_in("star Vega 0 0 now")

@@ -43,6 +43,11 @@ pub fn Position.catalog_direction(self) -> Direction {
   direction(@right_ascension.turns() * tau, @declination.turns() * tau)
 }
 
+// This compares a rounded angle, so it doesn't matter how each was typed.
+pub fn Position.is_same_object(self, other: Position) -> Bool {
+  separation(@catalog_direction(), other.catalog_direction()) == 0
+}
+
 // Returns the direction in the frame that turns with the Earth.
 pub fn Position.direction_at(self, time: Moment) -> Direction {
   of_date = precession(time).rotate(@catalog_direction())
