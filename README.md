@@ -45,6 +45,16 @@ That replaces the sighting, and pairs with the same star as before, even if that
 Its name or its coordinates will do, so long as the catalog separation rounds to 0.0000°. A line for
 any other star, including the earlier one of the pair, is a new sighting and pairs with the latest.
 
+A goto uses the side of the mount on which you sighted the nearer alignment star. An equatorial
+mount is always given the other side too, on an "or flipped" line. So is an altazimuth mount if that
+star was sighted past the zenith, so that there's always a pose on this side of it:
+
+    Dubhe at 2027-01-07T20:25:00Z: pan 172.2716° (count 4785), tilt 145.0621° (count 4030)
+      or flipped: pan 352.2716° (count 9785), tilt 34.9379° (count 970)
+
+Both lines point the same way, and only the first is ever marked "below the horizon". If the zenith
+falls between two of your encoder's counts, the nearest count can be up to half a count past it.
+
 The *pointing error* is the most by which a goto to either star misses its readings. Other objects
 can be further off: refraction, flexure, axes that aren't square and the stars' own motion aren't
 modeled.

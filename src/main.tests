@@ -272,6 +272,84 @@ test "a star that's only close to the latest doesn't correct it" with scenarios 
   })
 }
 
+test "an altazimuth goto from past the zenith gives the other side too" with scenarios {
+  input = """
+    star Sirius 2538 242 2027-01-07T20:15:00Z
+    star Mirfak 9205 2544 2027-01-07T20:20:00Z
+    goto Mirfak 2027-01-07T20:20:00Z
+    goto Dubhe 2027-01-07T20:25:00Z
+    goto Rigel 2027-01-07T20:25:00Z
+    goto Arcturus 2027-01-07T20:25:00Z
+    """
+  output = """
+    Sighted Sirius.
+    Aligned on Sirius and Mirfak.
+      Separation:      catalog 79.9060°, expected 80.5119°, measured 80.4989°
+      Pointing error:  pan 0.2053° (6 counts), tilt 0.0065° (0 counts), on the sky 0.0065°
+      Pan axis:        vertical at 51.5048° north, 0.1114° west
+    Mirfak at 2027-01-07T20:20:00Z: pan 331.5853° (count 9211), tilt 91.5808° (count 2544)
+      or flipped: pan 151.5853° (count 4211), tilt 88.4192° (count 2456)
+    Dubhe at 2027-01-07T20:25:00Z: pan 172.2716° (count 4785), tilt 145.0621° (count 4030)
+      or flipped: pan 352.2716° (count 9785), tilt 34.9379° (count 970)
+    Rigel at 2027-01-07T20:25:00Z: pan 111.4388° (count 3096), tilt 26.3703° (count 733)
+    Arcturus at 2027-01-07T20:25:00Z: pan 158.9073° (count 4414), tilt 197.4848° (count 5486), below the horizon
+      or flipped: pan 338.9073° (count 9414), tilt 342.5152° (count 9514)
+
+    """
+  with_tool(() => {
+    expect run_command("align --counts 10000", input: input) == CommandResult { stdout: output }
+  })
+}
+
+test "past the zenith is the tube's own tilt, and a correction can undo it" with scenarios {
+  input = """
+    star Sirius 2538 2758 2027-01-07T20:15:00Z
+    star Mirfak 9205 456 2027-01-07T20:20:00Z
+    goto Dubhe 2027-01-07T20:25:00Z
+    star Mirfak 4994 556 2027-01-07T20:26:00Z
+    goto Dubhe 2027-01-07T20:27:00Z
+    """
+  output = """
+    Sighted Sirius.
+    Aligned on Sirius and Mirfak.
+      Separation:      catalog 79.9060°, expected 80.5119°, measured 80.4989°
+      Pointing error:  pan 0.2053° (6 counts), tilt 0.0065° (0 counts), on the sky 0.0065°
+      Pan axis:        vertical at 51.5048° north, 0.1114° west
+    Dubhe at 2027-01-07T20:25:00Z: pan 172.2716° (count 4785), tilt 322.9379° (count 8970)
+      or flipped: pan 352.2716° (count 9785), tilt 73.0621° (count 2030)
+    Aligned on Sirius and Mirfak.
+      Separation:      catalog 79.9060°, expected 81.2518°, measured 81.2377°
+      Pointing error:  pan 0.1999° (6 counts), tilt 0.0070° (0 counts), on the sky 0.0070°
+      Pan axis:        vertical at 51.5172° north, 0.0950° west
+    Dubhe at 2027-01-07T20:27:00Z: pan 352.4753° (count 9791), tilt 72.8790° (count 2024)
+
+    """
+  with_tool(() => {
+    expect run_command("align --counts 10000 --tilt-zero 3000 --reverse-tilt", input: input)
+      == CommandResult { stdout: output }
+  })
+}
+
+test "a star that's exactly at the zenith isn't past it" with scenarios {
+  input = """
+    star Sirius 3644 270 2027-01-07T20:15:00Z
+    star Mirfak 0 2500 2027-01-07T20:18:00Z
+    goto Dubhe 2027-01-07T20:25:00Z
+    """
+  output = """
+    Sighted Sirius.
+    Aligned on Sirius and Mirfak.
+      Separation:      catalog 79.9060°, expected 80.2684°, measured 80.2800°
+      Pointing error:  pan 131.1840° (3,644 counts), tilt 0.0058° (0 counts), on the sky 0.0058°
+      Pan axis:        vertical at 49.9589° north, 0.1100° west
+    Dubhe at 2027-01-07T20:25:00Z: pan 31.7174° (count 881), tilt 33.6272° (count 934)
+
+    """
+  with_tool(() => {
+    expect run_command("align --counts 10000", input: input) == CommandResult { stdout: output }
+  })
+}
+
 test "a bad line is reported, and the rest are still answered" with scenarios {
   error = "twostar: line 1: 1h 60m: minutes and seconds have to be under 60\n"
   with_tool(() => {
@@ -450,7 +528,8 @@ test "after good sightings, the printed counts point at the object" (
     }
 
     expect result.stderr == ""
-    [_, _, _, _, pan_axis, goto] = result.stdout.lines() else panic("expected six lines")
+    lines = result.stdout.lines()
+    (pan_axis, goto) = (lines[4], lines[5])
     expect truth.miss(printed_counts(goto), object, date) < 0.001
     place = (F64(truth.longitude).to_radians(), F64(truth.latitude).to_radians())
     expect degrees_apart(printed_place(pan_axis), place) < 0.001
@@ -462,6 +541,16 @@ test "after good sightings, the printed counts point at the object" (
     expect usual == printed_counts(goto)
     expect truth.miss(flipped, object, date) < 0.001
     expect ((flipped.pan - usual.pan).abs() - 180 * counts_per_degree).abs() <= 1
+
+    // One pose is always on this side of the zenith, and a second is only given for that reason.
+    expect not truth.is_past_zenith(printed_counts(lines[lines.size - 1]))
+    is_at_zenith = altitude.abs() > 90.0 - 0.001  // Both sides have the same tilt there.
+    if truth.is_past_zenith(usual) or (is_at_zenith and lines.size > 6) {
+      expect lines[6..] == [equatorial[6]]
+    } else {
+      expect lines.size == 6
+    }
+
     from_pole = transcript.degrees(equatorial[4], "Pan axis:       ")
     latitude = if equatorial[4].contains("south") { from_pole - 90.0 } else { 90.0 - from_pole }
     expect from_pole <= 90.0 and (latitude - F64(truth.latitude)).abs() < 0.001

@@ -118,6 +118,12 @@ pub fn TrueMount.as_described(self) -> Mount {
   }
 }
 
+pub fn TrueMount.is_past_zenith(self, counts: Readings) -> Bool {
+  // The far side is the same half of the circle, whichever way the encoder counts.
+  tilt = (counts.tilt - @tilt_at_level * counts_per_degree).floor_mod(360 * counts_per_degree)
+  90 * counts_per_degree < tilt < 270 * counts_per_degree
+}
+
 // Returns the angle between where the mount points and where it should, in degrees.
 pub fn TrueMount.miss(self, counts: Readings, target: Target, night: u16) -> F64 {
   pan = F64(counts.pan - @pan_at_north * counts_per_degree) / F64(counts_per_degree)

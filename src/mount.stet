@@ -15,7 +15,7 @@ pub data Axis { encoder: Encoder, zero: Int = 0, is_reversed: Bool = false }
 pub data Mount { pan: Axis, tilt: Axis }
 
 pub data Readings { pan: Int, tilt: Int }
-pub data Pose { pan: Setting, tilt: Setting }
+pub data Pose { pan: Setting, tilt: Setting, side: Side }
 pub data Misses { pan: Miss, tilt: Miss }
 
 // Two poses point the tube the same way. In the flipped one, the tube has been tilted past the pan
@@ -59,13 +59,13 @@ pub fn Mount.side(self, readings: Readings) -> Side {
 }
 
 pub fn Mount.pose(self, toward: Direction, side: Side) -> Pose {
-  claim @has_nearest_counts(result)
+  claim @has_nearest_counts(result) and result.side == side
 
   pan = -sky.longitude(toward)
   tilt = sky.latitude(toward)
   match side {
-    :normal => Pose { pan: @pan.setting(pan), tilt: @tilt.setting(tilt) }
-    :flipped => Pose { pan: @pan.setting(pan + pi), tilt: @tilt.setting(pi - tilt) }
+    :normal => Pose { pan: @pan.setting(pan), tilt: @tilt.setting(tilt), side }
+    :flipped => Pose { pan: @pan.setting(pan + pi), tilt: @tilt.setting(pi - tilt), side }
   }
 }
 

@@ -26,6 +26,27 @@ test "the flipped pose is half a turn around, and past the pan axis" {
   expect plain.side(Readings { pan: 0, tilt: each(91, 180, 269) }) == :flipped
 }
 
+test "one count past the pan axis is flipped, wherever the zero is" (zero: u32, is_reversed: Bool) {
+  quarter = each(1 << 30, 1_000_000_007 * 2)
+  encoder = Encoder { counts_per_turn: 4 * quarter }
+  mount = Mount { pan: in_degrees, tilt: Axis { encoder, zero, is_reversed } }
+  (own_tilt, side) = each(
+    (quarter, Side.normal),
+    (quarter + 1, Side.flipped),
+    (3 * quarter - 1, Side.flipped),
+    (3 * quarter, Side.normal),
+  )
+  tilt = (Int(zero) + if is_reversed { -own_tilt } else { own_tilt }).floor_mod(4 * quarter)
+  expect mount.side(Readings { pan: 0, tilt }) == side
+}
+
+test "if the zenith is between two counts, the nearest one may be past it" {
+  // The zenith is at 2500.75.
+  axis = Axis { encoder: Encoder { counts_per_turn: 10_003 } }
+  pose = Mount { pan: axis, tilt: axis }.pose(vec3(0.0, 0.0, 1.0), each(Side.all))
+  expect pose.tilt == Setting { angle: 90, count: 2501 }
+}
+
 test "readings come back from their direction" (
   pan: u16,
   tilt: u16,

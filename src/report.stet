@@ -72,23 +72,26 @@ pub fn aligned(pair: Str, alignment: Alignment, separations: Separations, kind: 
 }
 
 pub fn goto(alignment: Alignment, object: Object, when: Moment, kind: MountKind) -> Text {
-  spec pose = layout.pose(alignment.goto(object.position, when))
-  spec flipped = layout.pose(alignment.flipped_goto(object.position, when))
-  claim if kind is :equatorial {
-    result == "{object.label} at {time_text(when)}: {pose}\n  or flipped: {flipped}\n"
-  } else if alignment.is_below_level(object.position, when) {
-    result == "{object.label} at {time_text(when)}: {pose}, below the horizon\n"
-  } else {
-    result == "{object.label} at {time_text(when)}: {pose}\n"
+  spec usual = alignment.goto(object.position, when)
+  spec first_line = "{object.label} at {time_text(when)}: {layout.pose(usual)}"
+  spec second_line = "  or flipped: {layout.pose(alignment.flipped_goto(object.position, when))}"
+  spec is_below = alignment.is_below_level(object.position, when)
+  claim result == match (kind, usual.side, is_below) {
+    (:equatorial, _, _) => "{first_line}\n{second_line}\n"
+    (:altazimuth, :normal, false) => "{first_line}\n"
+    (:altazimuth, :normal, true) => "{first_line}, below the horizon\n"
+    (:altazimuth, :flipped, false) => "{first_line}\n{second_line}\n"
+    (:altazimuth, :flipped, true) => "{first_line}, below the horizon\n{second_line}\n"
   }
 
-  line = "{object.label} at {time_text(when)}: {pose_text(alignment.goto(object.position, when))}"
-  match kind {
-    :altazimuth if alignment.is_below_level(object.position, when) => "{line}, below the horizon\n"
-    :altazimuth => "{line}\n"
-    :equatorial =>
-      "{line}\n  or flipped: {pose_text(alignment.flipped_goto(object.position, when))}\n"
-  }
+  pose = alignment.goto(object.position, when)
+  is_marked = kind is :altazimuth and alignment.is_below_level(object.position, when)
+  mark = if is_marked { ", below the horizon" } else { "" }
+  line = "{object.label} at {time_text(when)}: {pose_text(pose)}{mark}\n"
+
+  // Many altazimuth mounts can't tilt past the zenith, so a pose that does is never given alone.
+  if kind is :altazimuth and pose.side is :normal { return line }
+  "{line}  or flipped: {pose_text(alignment.flipped_goto(object.position, when))}\n"
 }
 
 pub fn mismatch(amount: Arc, tolerance: Arc) -> Text {

@@ -1,6 +1,7 @@
 import ./encoder { Encoder }
 import ./helpers { moment }
 import ./mount { Axis }
+import ./transcript
 
 const in_tenths = Axis { encoder: Encoder { counts_per_turn: 3600 } }
 
@@ -39,6 +40,23 @@ test "an object is below the horizon just when its printed tilt is" {
   expect session.type_in("goto {on_horizon} now").text.ends_with("tilt 0.0000° (count 0)\n")
   expect session.type_in("goto 90.0001d 0d now").text
     .ends_with("tilt 359.9999° (count 0), below the horizon\n")
+}
+
+test "an altazimuth goto has two lines just when the nearer star was sighted past the zenith" {
+  // Each star is 30° from the zenith, and the object beside it is 40° from it.
+  (is_north_past, is_south_past) = (each(false, true), each(false, true))
+  var session = start()
+  _ = session.type_in("star 0h 30d {if is_north_past { "1800 1200" } else { "0 600" }} now")
+  _ = session.type_in("star 0h -30d {if is_south_past { "0 1200" } else { "1800 600" }} now")
+  for (object, is_past) in [("0h 40d", is_north_past), ("0h -40d", is_south_past)] {
+    tilts = session.type_in("goto {object} now").text
+      .lines()
+      .map(line => transcript.axis(line, "tilt").count)
+    expect if is_past { tilts == [1300, 500] } else { tilts == [500] }
+  }
+
+  // It's the star's side that counts, even for an object that's right at the zenith.
+  expect session.type_in("goto 0h 0d now").text.lines().size == if is_north_past { 2 } else { 1 }
 }
 
 test "an equatorial mount is given both sides" {
@@ -141,7 +159,7 @@ type QuarterTurns = Int where 0 <= it < 4
 data Typed { star: KnownStar, pan: QuarterTurns, tilt: QuarterTurns, minutes: u8 }
 
 // Returns all that the user is told of the star, and then of a goto.
-fn Session.transcript(edit self, typed: Typed) -> Text {
+fn Session.told_after(edit self, typed: Typed) -> Text {
   when = moment("2000-01-01T12:00:00Z") + Duration.from_seconds(60 * Int(typed.minutes))
   star = "star {typed.star.name} {900 * typed.pan} {899 * typed.tilt} {when}"
   var told = ""
@@ -160,10 +178,10 @@ test "a star is answered as if it and the last other star were all that had been
   for at, typed in lines {
     var fresh = start()
     if lines[..at].last_where(other => other.star != typed.star) is some(partner) {
-      _ = fresh.transcript(partner)
+      _ = fresh.told_after(partner)
     }
 
-    expect session.transcript(typed) == fresh.transcript(typed)
+    expect session.told_after(typed) == fresh.told_after(typed)
   }
 }
 
