@@ -83,6 +83,8 @@ Proved, for every input:
 - A reading is accepted just when its encoder can show it, and is the count that was typed.
 - A star pairs with the one before it, unless their catalog separation is 0.0000°. Then it replaces
   that one, and pairs with the same star as that did, if there was one.
+- A correction gets the same reply, and leaves the same stars and alignment for later lines, whatever
+  the readings and the time in the line that it replaced.
 - A pair, corrected or not, is accepted just when its catalog and expected separations are in the
   band, and its readings aren't the same direction or opposite ones. A refused pair leaves no
   alignment to use, and a goto, a comment or a line that can't be read changes nothing.
@@ -90,6 +92,9 @@ Proved, for every input:
 - A goto to either alignment star, at the time of its sighting, is within the pan and tilt errors of
   its readings, in degrees and in counts. No smaller figures would cover both gotos, so the errors
   are exactly the larger misses. That the misses are small is only tested.
+- A goto is worked out for the side on which the nearer alignment star was sighted, and "or flipped"
+  for the other. An altazimuth goto has that second line just when the first is for the far side, so
+  one for the near side is always printed. Where the poses then point is only tested.
 - The goto, "or flipped", "Separation" and "Pointing error" lines, and the warning, hold exactly
   those figures, each in its place.
 - Every answer, warning and refusal is written in full, or else the session ends in failure.
@@ -102,6 +107,8 @@ Only tested:
   textbook examples. On simulated mounts that stand any way at all, the printed gotos after exact
   sightings, flipped or not, land within 0.001° of an independent model's. The "Pan axis" line and
   "below the horizon" are compared with that model too.
+- Which side of the zenith a reading is on, and that the near side's pose isn't past it. The poses
+  of an altazimuth goto are checked against the same model.
 - The size of the errors. The one on the sky is half the separation's mismatch, and the tilt error
   is no more than that, apart from rounding. The pan error is no more than that miss can cause at
   the star's distance from the pan axis, which is up to 180° for a star that's right beside it.

@@ -51,6 +51,11 @@ fn Alignment.in_mount_frame(self, toward: Direction) -> Direction {
   @to_sky.transpose().apply(toward)
 }
 
+spec fn Alignment.nearer_star(self, toward: Direction) -> Sighting {
+  from_first = sky.separation(toward, @first.direction())
+  if sky.separation(toward, @second.direction()) < from_first { @second } else { @first }
+}
+
 // Returns the side on which the nearer alignment star was sighted. The two sides may differ, and
 // each star has to get its own readings back.
 fn Alignment.side_for(self, toward: Direction) -> Side {
@@ -61,6 +66,7 @@ fn Alignment.side_for(self, toward: Direction) -> Side {
 
 pub fn Alignment.goto(self, position: Position, time: Moment) -> Pose {
   claim @mount.has_nearest_counts(result)
+  claim result.side == @mount.side(@nearer_star(position.direction_at(time)).readings)
 
   toward = position.direction_at(time)
   @mount.pose(@in_mount_frame(toward), @side_for(toward))
@@ -69,6 +75,7 @@ pub fn Alignment.goto(self, position: Position, time: Moment) -> Pose {
 // Like `goto`, but from the other side.
 pub fn Alignment.flipped_goto(self, position: Position, time: Moment) -> Pose {
   claim @mount.has_nearest_counts(result)
+  claim result.side != @mount.side(@nearer_star(position.direction_at(time)).readings)
 
   toward = position.direction_at(time)
   @mount.pose(@in_mount_frame(toward), @side_for(toward).other())

@@ -73,8 +73,9 @@ pub fn aligned(pair: Str, alignment: Alignment, separations: Separations, kind: 
 
 pub fn goto(alignment: Alignment, object: Object, when: Moment, kind: MountKind) -> Text {
   spec usual = alignment.goto(object.position, when)
+  spec other = alignment.flipped_goto(object.position, when)
   spec first_line = "{object.label} at {time_text(when)}: {layout.pose(usual)}"
-  spec second_line = "  or flipped: {layout.pose(alignment.flipped_goto(object.position, when))}"
+  spec second_line = "  or flipped: {layout.pose(other)}"
   spec is_below = alignment.is_below_level(object.position, when)
   claim result == match (kind, usual.side, is_below) {
     (:equatorial, _, _) => "{first_line}\n{second_line}\n"
@@ -83,6 +84,10 @@ pub fn goto(alignment: Alignment, object: Object, when: Moment, kind: MountKind)
     (:altazimuth, :flipped, false) => "{first_line}\n{second_line}\n"
     (:altazimuth, :flipped, true) => "{first_line}, below the horizon\n{second_line}\n"
   }
+
+  // The user is never left with only a pose that's past the pan axis.
+  claim (usual.side is :normal and result.starts_with(first_line))
+    or (other.side is :normal and result.ends_with("{second_line}\n"))
 
   pose = alignment.goto(object.position, when)
   is_marked = kind is :altazimuth and alignment.is_below_level(object.position, when)

@@ -152,3 +152,31 @@ fn Session.sight(edit self, star: Sighted) -> Reply {
     warning: mismatch.map(amount => report.mismatch(amount, @setup.tolerance)),
   }
 }
+
+// Returns the reply, or else the refusal.
+fn Session.outcome(edit self, star: Sighted) -> Reply {
+  @sight(star) catch invalid { Reply { text: invalid.message } }
+}
+
+// This is only for its claim. Whichever of two sightings of an object was typed, correcting it gets
+// the same reply and leaves the same session, so nothing later can depend on which it was.
+pub fn Session.forgets_what_is_corrected(
+  self,
+  label: Text,
+  typed: (Sighting, Sighting),
+  correction: Sighting,
+) -> ProofOnly<Bool> {
+  require typed.0.position == typed.1.position
+  require sky.separation(
+    typed.0.position.catalog_direction(),
+    correction.position.catalog_direction(),
+  ) == 0
+  claim result
+
+  var one = self, other = self
+  _ = one.outcome(Sighted { label, sighting: typed.0 })
+  _ = other.outcome(Sighted { label, sighting: typed.1 })
+  corrected = Sighted { label, sighting: correction }
+  replies = (one.outcome(corrected), other.outcome(corrected))
+  proof_only(replies.0 == replies.1 and identical(one, other))
+}
