@@ -33,6 +33,16 @@ wait $!
 "$PROGRAM" align --counts 10000 many > out
 [ "$(grep -c '(count 3178), tilt 30.0591' out)" = 100000 ]
 
+# So is a long run of corrections, each with a goto from past the zenith.
+{
+  echo 'star Sirius 2538 242 2027-01-07T20:15:00Z'
+  yes 'star Mirfak 9205 2544 2027-01-07T20:20:00Z
+goto Dubhe 2027-01-07T20:25:00Z' | head -n 100000
+} > corrections
+"$PROGRAM" align --counts 10000 corrections > out
+[ "$(grep -c '^Aligned on Sirius and Mirfak' out)" = 50000 ]
+[ "$(grep -c '^  or flipped: .*(count 9785), tilt 34.9379' out)" = 50000 ]
+
 # Output that's lost has its own exit code.
 if [ -e /dev/full ]; then
   code=0
