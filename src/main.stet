@@ -105,6 +105,12 @@ fn run_session(take input: io.Reader, setup: Setup) -> u8 {
   }
 
   claim if succeeds {
+    after Session.answer returned reply {
+      if reply.refusal is some(refusal) { refuse(reason: refusal) returned _ }
+    }
+  }
+
+  claim if succeeds {
     after Session.answer failed invalid { refuse(reason: invalid.message) returned _ }
   }
 
@@ -122,6 +128,10 @@ fn run_session(take input: io.Reader, setup: Setup) -> u8 {
 
     print(reply.text)
     if reply.warning is some(warning) { warn(line_number, warning) }
+    if reply.refusal is some(refusal) {
+      refuse(line_number, refusal)
+      has_refused = true
+    }
   })
 
   if has_refused { return 1 }

@@ -1,57 +1,35 @@
-// Keeps the alignment from line to line, and answers each one.
+// Keeps the stars and their alignment from line to line, and answers each line.
 import ./alignment { Alignment, align }
 import ./degrees { Arc }
+import ./kept { Kept, Sighted }
 import ./mount { Mount }
 import ./pairing { Band, Separations, Sighting }
 import ./report { MountKind }
 import ./request { Invalid }
-import ./sky { Position }
+import ./sky
 
 pub data Setup { mount: Mount, kind: MountKind, band: Band, tolerance: Arc }
 
-data Sighted { label: Text, sighting: Sighting }
+// `refusal` says why the kept stars give no alignment.
+pub data Reply { text: Text = "", warning: Text? = none, refusal: Text? = none }
 
-pub type Session {
-  setup: Setup,
-  // The star that the latest one was paired with, even if that pair was refused.
-  earlier: Sighted? = none,
-  latest: Sighted? = none,
-  alignment: Alignment? = none,
-}
-  claim if @latest is none { @earlier is none }
+data Verdict { alignment: Alignment? = none, reply: Reply = Reply {} }
 
-  // An alignment is for the user's mount and those two stars, and its pair is in the band.
-  claim if @alignment is some(current) {
-    current.mount == @setup.mount
-      and @earlier is some(before)
-      and before.sighting == current.first
-      and @latest is some(star)
-      and star.sighting == current.second
-      and @setup.band.min
-        <= sky.separation(
-          current.first.position.catalog_direction(),
-          current.second.position.catalog_direction(),
-        )
-        <= @setup.band.max
+pub type Session { setup: Setup, kept: Kept, alignment: Alignment? = none }
+  // The alignment comes from the stars that are kept now, and from no others.
+  claim if @kept.stars.size < 2 {
+    @alignment is none
+  } else {
+    identical(@alignment, judge(@setup, @kept.stars).alignment)
   }
 
-pub data Reply { text: Text = "", warning: Text? = none }
-
-pub fn Session.new(setup: Setup) -> Session { Session { setup } }
+pub fn Session.new(setup: Setup) -> Session { Session { setup, kept: Kept(2) } }
 
 pub fn Session.is_aligned(self) -> Bool { @alignment is not none }
 
-// The star that a sighting of `position` pairs with. That's the latest one, unless it's the same
-// object, when the sighting takes over its partner.
-spec fn Session.partner_for(self, position: Position) -> Sighted? {
-  latest = try @latest
-  apart = sky.separation(latest.sighting.position.catalog_direction(), position.catalog_direction())
-  if apart.units == 0 { @earlier } else { latest }
-}
-
 pub fn Session.answer(edit self, line: [u8], now: Moment) -> Reply {
   spec asked = request.parse(line, (old @setup).mount, now)
-  claim @setup == old @setup
+  claim identical(@setup, old @setup) and @kept.limit == old @kept.limit
 
   // A line that can't be read changes nothing, and nor does a blank line or a comment.
   claim if asked fails _ { fails and identical(self, old self) }
@@ -69,27 +47,17 @@ pub fn Session.answer(edit self, line: [u8], now: Moment) -> Reply {
       }
   }
 
-  // A star becomes the latest, and the reply is the report on it and its partner.
+  // A star is kept, and the reply is the verdict on all that are.
   claim if asked returns some(:star(object, readings, time)) {
     spec sighting = Sighting { position: object.position, readings, time }
-    @latest == Sighted { label: object.label, sighting }
-      and @earlier == (old self).partner_for(object.position)
-      and if @earlier is some(before) {
-        spec apart = Separations.of(@setup.mount, before.sighting, sighting)
-        if apart.refusal(@setup.band) is not none {
-          fails and @alignment is none
+    succeeds
+      and @kept.stars == (old @kept).with_latest(Sighted { label: object.label, sighting })
+      and result
+        == if @kept.stars.size == 1 {
+          Reply { text: "Sighted {object.label}.\n" }
         } else {
-          succeeds
-            and @alignment is some(current)
-            and current.first == before.sighting
-            and result.text
-              == report.aligned("{before.label} and {object.label}", current, apart, @setup.kind)
-            and result.warning == apart.mismatch_over(@setup.tolerance)
-              .map(amount => report.mismatch(amount, @setup.tolerance))
+          judge(@setup, @kept.stars).reply
         }
-      } else {
-        succeeds and @alignment is none and result == Reply { text: "Sighted {object.label}.\n" }
-      }
   }
 
   match request.parse(line, @setup.mount, now) else return Reply {} {
@@ -107,55 +75,63 @@ pub fn Session.answer(edit self, line: [u8], now: Moment) -> Reply {
   }
 }
 
-// Aligns on this star and the one before it. If it corrects the latest sighting, that one is
-// forgotten.
 fn Session.sight(edit self, star: Sighted) -> Reply {
-  // A refused pair leaves no alignment, since the mount may have been moved after an earlier one.
-  claim if fails { @alignment is none }
-  claim if succeeds {
-    (@alignment is none) == ((old self).partner_for(star.sighting.position) is none)
+  @kept.add(star)
+  Verdict { alignment, reply } = judge(@setup, @kept.stars)
+  @alignment = alignment
+  if @kept.stars.size == 1 { Reply { text: "Sighted {star.label}.\n" } } else { reply }
+}
+
+// Refused stars leave no alignment, since the mount may have been moved after an earlier one.
+fn judge(setup: Setup, stars: [Sighted]) -> Verdict {
+  claim if stars.size < 2 { result.alignment is none and result.reply == Reply {} }
+  claim if stars is [first, second] {
+    spec apart = Separations.of(setup.mount, first.sighting, second.sighting)
+    if apart.refusal(setup.band) is not none {
+      result.alignment is none and result.reply.refusal is not none and result.reply.text == ""
+    } else {
+      result.alignment is some(current)
+        and identical(current.mount, setup.mount)
+        and current.first == first.sighting
+        and current.second == second.sighting
+        and result.reply == Reply {
+          text: report.aligned("{first.label} and {second.label}", current, apart, setup.kind),
+          warning: apart.mismatch_over(setup.tolerance)
+            .map(amount => report.mismatch(amount, setup.tolerance)),
+        }
+    }
   }
 
-  claim if @alignment is some(current) {
-    @setup.band.min
+  claim if result.alignment is some(current) {
+    setup.band.min
       <= sky.separation(
         current.first.position.catalog_direction(),
         current.second.position.catalog_direction(),
       )
-      <= @setup.band.max
+      <= setup.band.max
   }
 
   // There's a warning just when the measured separation is off by more than the tolerance.
-  claim if succeeds and @alignment is some(current) {
+  claim if result.alignment is some(current) {
     spec apart = Separations.of(current.mount, current.first, current.second)
-    (result.warning is none)
-      == (apart.expected - @setup.tolerance <= apart.measured <= apart.expected + @setup.tolerance)
+    (result.reply.warning is none)
+      == (apart.expected - setup.tolerance <= apart.measured <= apart.expected + setup.tolerance)
   }
 
-  @alignment = none
-  if replace(edit @latest, star) is some(previous)
-      and not previous.sighting.position.is_same_object(star.sighting.position) {
-    @earlier = previous
+  [first, second] = stars else return Verdict {}
+  pair = "{first.label} and {second.label}"
+  fitted = align(setup.mount, setup.band, first.sighting, second.sighting) catch refusal {
+    return Verdict { reply: Reply { refusal: "{pair} are {report.refusal(refusal, setup.band)}" } }
   }
 
-  before = @earlier else return Reply { text: "Sighted {star.label}.\n" }
-  pair = "{before.label} and {star.label}"
-  fitted = align(@setup.mount, @setup.band, before.sighting, star.sighting) catch refusal {
-    fail Invalid { message: "{pair} are {report.refusal(refusal, @setup.band)}" }
+  separations = Separations.of(setup.mount, first.sighting, second.sighting)
+  mismatch = separations.mismatch_over(setup.tolerance)
+  reply = Reply {
+    text: report.aligned(pair, fitted, separations, setup.kind),
+    warning: mismatch.map(amount => report.mismatch(amount, setup.tolerance)),
   }
 
-  separations = Separations.of(@setup.mount, before.sighting, star.sighting)
-  mismatch = separations.mismatch_over(@setup.tolerance)
-  @alignment = fitted
-  Reply {
-    text: report.aligned(pair, fitted, separations, @setup.kind),
-    warning: mismatch.map(amount => report.mismatch(amount, @setup.tolerance)),
-  }
-}
-
-// Returns the reply, or else the refusal.
-fn Session.outcome(edit self, star: Sighted) -> Reply {
-  @sight(star) catch invalid { Reply { text: invalid.message } }
+  Verdict { alignment: fitted, reply }
 }
 
 // This is only for its claim. Whichever of two sightings of an object was typed, correcting it gets
@@ -174,9 +150,9 @@ pub fn Session.forgets_what_is_corrected(
   claim result
 
   var one = self, other = self
-  _ = one.outcome(Sighted { label, sighting: typed.0 })
-  _ = other.outcome(Sighted { label, sighting: typed.1 })
+  _ = one.sight(Sighted { label, sighting: typed.0 })
+  _ = other.sight(Sighted { label, sighting: typed.1 })
   corrected = Sighted { label, sighting: correction }
-  replies = (one.outcome(corrected), other.outcome(corrected))
+  replies = (one.sight(corrected), other.sight(corrected))
   proof_only(replies.0 == replies.1 and identical(one, other))
 }

@@ -14,8 +14,8 @@ fn start(kind: MountKind = :altazimuth) -> Session {
 fn Session.type_in(edit self, line: Str) -> Reply { @answer(line, moment("2000-01-01T12:00:00Z")) }
 
 fn Session.refusal(edit self, line: Str) -> Text {
-  _ = @type_in(line) catch invalid { return invalid.message }
-  "accepted"
+  reply = @type_in(line) catch invalid { return invalid.message }
+  reply.refusal else "accepted"
 }
 
 test "an altazimuth mount says where it's level, and what's below the horizon" {
@@ -164,8 +164,8 @@ fn Session.told_after(edit self, typed: Typed) -> Text {
   star = "star {typed.star.name} {900 * typed.pan} {899 * typed.tilt} {when}"
   var told = ""
   for line in [star, "goto Deneb now"] {
-    reply = @type_in(line) catch invalid { Reply { text: "refused: {invalid.message}\n" } }
-    told.add("{reply.text}{reply.warning else ""}\n")
+    reply = @type_in(line) catch invalid { Reply { refusal: invalid.message } }
+    told.add("{reply.text}|{reply.warning else ""}|{reply.refusal else ""}\n")
   }
 
   told

@@ -1,0 +1,47 @@
+// The sightings that a session still remembers.
+import ./pairing { Sighting }
+import ./sky { Position }
+
+pub type StarLimit = Int where 2 <= it <= 12, "has to be from 2 to 12"
+
+pub data Sighted { label: Text, sighting: Sighting }
+
+pub type Kept {
+  pub readonly limit: StarLimit,
+  pub readonly stars: List<Sighted> = [],  // oldest first
+}
+  claim @stars.size <= @limit
+
+pub fn Kept.new(limit: StarLimit) -> Kept { Kept { limit } }
+
+pub spec fn Sighted.is_of(self, position: Position) -> Bool {
+  sky.separation(@sighting.position.catalog_direction(), position.catalog_direction()).units == 0
+}
+
+// Returns where the object is kept. It can be the same as two stars that aren't the same as each
+// other, since that's decided by rounding, and then it's the later one.
+pub fn Kept.find(self, position: Position) -> Int? {
+  claim if result is some(at) {
+    0 <= at < @stars.size
+      and @stars[at].is_of(position)
+      and every later in at + 1..@stars.size { not @stars[later].is_of(position) }
+  } else {
+    every star in @stars { not star.is_of(position) }
+  }
+
+  @stars.find_last_where(star => star.sighting.position.is_same_object(position))
+}
+
+// A sighting replaces one of the same object, or else it pushes out the oldest if there's no room.
+pub spec fn Kept.with_latest(self, star: Sighted) -> [Sighted] {
+  if @find(star.sighting.position) is some(at) { return @stars[..at] + @stars[at + 1..] + [star] }
+  if @stars.size == @limit { @stars[1..] + [star] } else { @stars + [star] }
+}
+
+pub fn Kept.add(edit self, star: Sighted) {
+  claim @limit == old @limit and @stars == (old self).with_latest(star)
+
+  if @find(star.sighting.position) is some(at) { @stars.remove(at) }
+  if @stars.size == @limit { @stars.remove(0) }
+  @stars.push(star)
+}
