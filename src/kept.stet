@@ -32,6 +32,19 @@ pub fn Kept.find(self, position: Position) -> Int? {
   @stars.find_last_where(star => star.sighting.position.is_same_object(position))
 }
 
+// Returns the star as it was kept, or none if it wasn't.
+pub fn Kept.remove(edit self, position: Position) -> Sighted? {
+  spec before = old @stars
+  claim @limit == old @limit
+  claim if (old self).find(position) is some(at) {
+    result == before[at] and @stars == before[..at] + before[at + 1..]
+  } else {
+    result is none and @stars == before
+  }
+
+  @stars.remove(try @find(position))
+}
+
 // A sighting replaces one of the same object, or else it pushes out the oldest if there's no room.
 pub spec fn Kept.with_latest(self, star: Sighted) -> [Sighted] {
   if @find(star.sighting.position) is some(at) { return @stars[..at] + @stars[at + 1..] + [star] }
@@ -41,7 +54,7 @@ pub spec fn Kept.with_latest(self, star: Sighted) -> [Sighted] {
 pub fn Kept.add(edit self, star: Sighted) {
   claim @limit == old @limit and @stars == (old self).with_latest(star)
 
-  if @find(star.sighting.position) is some(at) { @stars.remove(at) }
+  _ = @remove(star.sighting.position)
   if @stars.size == @limit { @stars.remove(0) }
   @stars.push(star)
 }

@@ -30,3 +30,10 @@ test "a kept object is replaced and becomes the latest, and pushes nothing out" 
 test "an object that's the same as two kept stars replaces the later one" {
   expect kept_after(each(2, 3), "10d 10.00008d 10.00004d").listed() == "10d 10.00004d"
 }
+
+test "removing a star doesn't bring back one that was pushed out" {
+  var kept = kept_after(3, "1h 2h 3h 4h")
+  expect kept.remove(position("45d", "0d"))?.label == "3h"
+  expect kept.remove(position("1h", "0d")) is none
+  expect kept.listed() == "2h 4h"
+}

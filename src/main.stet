@@ -13,7 +13,7 @@ import ./stars
 
 // Aligns a telescope mount on two stars, and prints the axis angles that point it at an object.
 type Command =
-  // answer "star OBJECT PAN TILT TIME" and "goto OBJECT TIME" lines
+  // answer "star OBJECT PAN TILT TIME", "goto OBJECT TIME" and "drop OBJECT" lines
   | align(file: cli.FileOrDash?, Options)
   | stars  // list the stars that can be given by name
 

@@ -365,6 +365,18 @@ test "input that ends before the second star is a failure" with scenarios {
   })
 }
 
+test "a drop is no mistake, but the input still has to end with an alignment" with scenarios {
+  with_tool(() => {
+    expect run_command("align --counts 10000", input: "star Vega 0 0 now\ndrop Vega\n{night}")
+      == CommandResult { stdout: "Sighted Vega.\nDropped Vega.\n{answers}" }
+    expect run_command("align --counts 10000", input: "{night}\ndrop Deneb") == CommandResult {
+      exit_code: 1,
+      stdout: "{answers}Dropped Deneb.\n",
+      stderr: "twostar: an alignment needs two star lines\n",
+    }
+  })
+}
+
 test "a bad command line exits with 2" with scenarios {
   (arguments, reason) = each(
     ("", "--counts is needed"),

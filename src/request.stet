@@ -2,6 +2,7 @@
 //
 //     star OBJECT PAN TILT TIME
 //     goto OBJECT TIME
+//     drop OBJECT
 import time
 import ./mount { Axis, Mount, Readings }
 import ./sexagesimal
@@ -11,12 +12,13 @@ import ./stars
 // `label` is the star's name, or else the coordinates as they were understood.
 pub data Object { label: Text, position: Position }
 
-pub type Request = star(Object, Readings, Moment) | goto(Object, Moment)
+pub type Request = star(Object, Readings, Moment) | goto(Object, Moment) | drop(Object)
 
 pub data Invalid { message: Text }
 
 const star_form = "star OBJECT PAN TILT TIME"
 const goto_form = "goto OBJECT TIME"
+const drop_form = "drop OBJECT"
 
 // What coordinates have in place of plain letters, when they're pasted from a catalog.
 const symbols: [(Str, Str); 6] = [
@@ -52,7 +54,11 @@ pub fn parse(line: [u8], mount: Mount, now: Moment) -> Request? {
       when = parse_time(words[last], now)
       :goto(parse_object(words[1..last]), when)
     }
-    else => fail Invalid { message: "expected {star_form}, or {goto_form}" }
+    "drop" => {
+      if words.size < 2 { fail Invalid { message: "expected {drop_form}" } }
+      :drop(parse_object(words[1..]))
+    }
+    else => fail Invalid { message: "expected {star_form}, or {goto_form}, or {drop_form}" }
   }
 }
 

@@ -14,6 +14,7 @@ fn understood(line: [u8]) -> Text {
   match request else return "nothing" {
     :star(object, readings, when) => "{object.label}|{readings.pan}|{readings.tilt}|{when - now()}"
     :goto(object, when) => "{object.label}|{when - now()}"
+    :drop(object) => "drop {object.label}"
   }
 }
 
@@ -31,6 +32,13 @@ test "coordinates may be written in several ways" {
     now(),
   )
   expect understood("goto 82.5d 5d now") == "+82d 30m 00s +05d 00m 00s|0s"
+}
+
+test "a drop has only an object" {
+  expect understood("drop kaus  australis # slipped") == "drop Kaus Australis"
+  expect understood("drop 5h35m17.3s -5d23m28s") == "drop 05h 35m 17.3s -05d 23m 28s"
+  expect understood("drop") == "expected drop OBJECT"
+  expect understood("drop Vega now").starts_with("Vega now isn't a star")
 }
 
 test "blank lines and comments ask for nothing" {
@@ -51,7 +59,8 @@ test "a time needs its date and its offset" {
 }
 
 test "other mistakes say what's wrong" {
-  expect understood("slew Vega now") == "expected star OBJECT PAN TILT TIME, or goto OBJECT TIME"
+  expect understood("slew Vega now")
+    == "expected star OBJECT PAN TILT TIME, or goto OBJECT TIME, or drop OBJECT"
   expect understood("star Vega 1 now") == "expected star OBJECT PAN TILT TIME"
   expect understood("goto Vega") == "expected goto OBJECT TIME"
   expect understood("goto M42 now").starts_with("M42 isn't a star")

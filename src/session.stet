@@ -5,7 +5,7 @@ import ./kept { Kept, Sighted }
 import ./mount { Mount }
 import ./pairing { Band, Separations, Sighting }
 import ./report { MountKind }
-import ./request { Invalid }
+import ./request { Invalid, Object }
 import ./sky
 
 pub data Setup { mount: Mount, kind: MountKind, band: Band, tolerance: Arc }
@@ -60,6 +60,19 @@ pub fn Session.answer(edit self, line: [u8], now: Moment) -> Reply {
         }
   }
 
+  // A drop forgets a kept star, and its name comes before the verdict on the rest.
+  claim if asked returns some(:drop(object)) {
+    if (old @kept).find(object.position) is some(at) {
+      spec before = old @kept.stars
+      spec rest = judge(@setup, @kept.stars).reply
+      succeeds
+        and @kept.stars == before[..at] + before[at + 1..]
+        and result == Reply { ..rest, text: "Dropped {before[at].label}.\n{rest.text}" }
+    } else {
+      fails and identical(self, old self)
+    }
+  }
+
   match request.parse(line, @setup.mount, now) else return Reply {} {
     :star(object, readings, time) => {
       @sight(Sighted {
@@ -67,6 +80,7 @@ pub fn Session.answer(edit self, line: [u8], now: Moment) -> Reply {
         sighting: Sighting { position: object.position, readings, time },
       })
     }
+    :drop(object) => @drop(object)
     :goto(object, time) => {
       current = @alignment
         else fail Invalid { message: "a goto needs an accepted pair of stars before it" }
@@ -80,6 +94,14 @@ fn Session.sight(edit self, star: Sighted) -> Reply {
   Verdict { alignment, reply } = judge(@setup, @kept.stars)
   @alignment = alignment
   if @kept.stars.size == 1 { Reply { text: "Sighted {star.label}.\n" } } else { reply }
+}
+
+fn Session.drop(edit self, object: Object) -> Reply {
+  dropped = @kept.remove(object.position)
+    else fail Invalid { message: "{object.label} isn't one of the kept stars" }
+  Verdict { alignment, reply } = judge(@setup, @kept.stars)
+  @alignment = alignment
+  Reply { ..reply, text: "Dropped {dropped.label}.\n{reply.text}" }
 }
 
 // Refused stars leave no alignment, since the mount may have been moved after an earlier one.

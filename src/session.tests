@@ -185,6 +185,28 @@ test "a star is answered as if it and the last other star were all that had been
   }
 }
 
+test "a drop names the star as it was kept, and one star is no alignment" {
+  var session = start()
+  _ = session.type_in("star Vega 0 0 now")
+  _ = session.type_in("star Castor 1080 0 now")
+  expect session.type_in("drop 18h 36m 56.3s +38d 47m 01s") == Reply { text: "Dropped Vega.\n" }
+  expect session.refusal("goto Deneb now") == "a goto needs an accepted pair of stars before it"
+  expect session.type_in("drop castor") == Reply { text: "Dropped Castor.\n" }
+  expect session.type_in("star Sirius 0 0 now") == Reply { text: "Sighted Sirius.\n" }
+}
+
+test "dropping a star that isn't kept is refused, and changes nothing" {
+  var session = start()
+  for line in ["star Sirius 0 0 now", "star Vega 0 0 now", "star Castor 1080 0 now"] {
+    _ = session.type_in(line)
+  }
+
+  before = session.type_in("goto Deneb now")
+  name = each("Sirius", "Pollux")
+  expect session.refusal("drop {name}") == "{name} isn't one of the kept stars"
+  expect session.type_in("goto Deneb now") == before
+}
+
 test "a mistyped line changes nothing" {
   var session = start()
   _ = session.type_in("star Vega 0 0 now")
