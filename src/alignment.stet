@@ -1,18 +1,20 @@
-// The rotation from a mount to the sky, fitted to two sightings.
+// The rotation from a mount to the sky, fitted to two or more sightings.
 import vectors { vec3 }
 import extra/space { Mat3 }
 import ./degrees { Arc }
+import ./encoder { Miss }
+import ./fit { Match }
 import ./mount { Misses, Mount, Pose, Side }
-import ./pairing { Band, Separations, Sighting }
+import ./pairing { Band, Sighting }
 import ./sky { Direction, Position }
 
-// Only `align` makes one, so its sightings are always a pair that was accepted.
+// Only `align` makes one, so its sightings always include a pair that was accepted.
 pub type Alignment {
   pub readonly mount: Mount,
-  pub readonly first: Sighting,
-  pub readonly second: Sighting,
+  pub readonly sightings: List<Sighting>,  // oldest first
   to_sky: Mat3<F64>,
 }
+  claim @sightings.size >= 2
 
 pub data PointingError {
   on_sky: Arc,
@@ -28,20 +30,30 @@ fn frame(a: Direction, b: Direction) -> Mat3<F64> {
   Mat3 { x, y, z: x.cross(y) }
 }
 
-// Fails with a pairing.Refusal.
-pub fn align(mount: Mount, band: Band, first: Sighting, second: Sighting) -> Alignment {
-  spec catalog =
-    sky.separation(first.position.catalog_direction(), second.position.catalog_direction())
-  claim if succeeds { band.min <= catalog <= band.max }
-  claim fails == (Separations.of(mount, first, second).refusal(band) is not none)
-  claim if succeeds {
-    result.mount == mount and result.first == first and result.second == second
+fn best_rotation(mount: Mount, sightings: [Sighting]) -> Mat3<F64> {
+  // Unlike the general fit, this stays accurate for a pair that's very close together.
+  if sightings is [first, second] {
+    in_sky = frame(first.direction(), second.direction())
+    in_mount = frame(mount.direction(first.readings), mount.direction(second.readings))
+    return in_sky.times(in_mount.transpose())
   }
 
-  if Separations.of(mount, first, second).refusal(band) is some(refusal) { fail refusal }
-  in_sky = frame(first.direction(), second.direction())
-  in_mount = frame(mount.direction(first.readings), mount.direction(second.readings))
-  Alignment { mount, first, second, to_sky: in_sky.times(in_mount.transpose()) }
+  fit.rotation(sightings.map(star => {
+    Match { in_sky: star.direction(), in_mount: mount.direction(star.readings) }
+  }))
+}
+
+// Fails with a pairing.Refusal.
+pub fn align(mount: Mount, band: Band, sightings: [Sighting]) -> Alignment {
+  require sightings.size >= 2
+  claim if succeeds { band.holds_a_pair(sightings) }
+  claim fails == (pairing.refusal(mount, band, sightings) is not none)
+  claim if succeeds {
+    identical(result.mount, mount) and result.sightings == sightings
+  }
+
+  if pairing.refusal(mount, band, sightings) is some(refusal) { fail refusal }
+  Alignment { mount, sightings, to_sky: best_rotation(mount, sightings) }
 }
 
 // Returns where the pan axis points, in the frame that turns with the Earth.
@@ -51,22 +63,27 @@ fn Alignment.in_mount_frame(self, toward: Direction) -> Direction {
   @to_sky.transpose().apply(toward)
 }
 
-spec fn Alignment.nearer_star(self, toward: Direction) -> Sighting {
-  from_first = sky.separation(toward, @first.direction())
-  if sky.separation(toward, @second.direction()) < from_first { @second } else { @first }
+// Returns the star that's nearest, or the oldest of those that are.
+fn Alignment.nearest_star(self, toward: Direction) -> Int {
+  claim 0 <= result < @sightings.size
+  claim every at, other in @sightings {
+    spec least = sky.separation(toward, @sightings[result].direction())
+    spec apart = sky.separation(toward, other.direction())
+    if at < result { least < apart } else { least <= apart }
+  }
+
+  @sightings.find_min_by(star => sky.separation(toward, star.direction())) else never
 }
 
-// Returns the side on which the nearer alignment star was sighted. The two sides may differ, and
-// each star has to get its own readings back.
+// Returns the side on which the nearest star was sighted. The stars' sides may differ, and each has
+// to get its own readings back.
 fn Alignment.side_for(self, toward: Direction) -> Side {
-  is_first_nearer =
-    sky.separation(toward, @first.direction()) <= sky.separation(toward, @second.direction())
-  @mount.side(if is_first_nearer { @first.readings } else { @second.readings })
+  @mount.side(@sightings[@nearest_star(toward)].readings)
 }
 
 pub fn Alignment.goto(self, position: Position, time: Moment) -> Pose {
   claim @mount.has_nearest_counts(result)
-  claim result.side == @mount.side(@nearer_star(position.direction_at(time)).readings)
+  claim result.side == @mount.side(@sightings[@nearest_star(position.direction_at(time))].readings)
 
   toward = position.direction_at(time)
   @mount.pose(@in_mount_frame(toward), @side_for(toward))
@@ -75,7 +92,7 @@ pub fn Alignment.goto(self, position: Position, time: Moment) -> Pose {
 // Like `goto`, but from the other side.
 pub fn Alignment.flipped_goto(self, position: Position, time: Moment) -> Pose {
   claim @mount.has_nearest_counts(result)
-  claim result.side != @mount.side(@nearer_star(position.direction_at(time)).readings)
+  claim result.side != @mount.side(@sightings[@nearest_star(position.direction_at(time))].readings)
 
   toward = position.direction_at(time)
   @mount.pose(@in_mount_frame(toward), @side_for(toward).other())
@@ -86,35 +103,37 @@ pub fn Alignment.is_below_level(self, position: Position, time: Moment) -> Bool 
   sky.separation(position.direction_at(time), @pan_axis()) > 90
 }
 
-fn Alignment.error_at(self, sighting: Sighting) -> PointingError {
-  PointingError {
-    on_sky: sky.separation(
-      @in_mount_frame(sighting.direction()),
-      @mount.direction(sighting.readings),
-    ),
-    on_axes: @mount.misses(@goto(sighting.position, sighting.time), sighting.readings),
-  }
+// Returns how far each star is from where its readings point, on the sky.
+pub fn Alignment.star_misses(self) -> List<Arc> {
+  claim result.size == @sightings.size
+
+  @sightings.map(star => {
+    sky.separation(@in_mount_frame(star.direction()), @mount.direction(star.readings))
+  })
 }
 
-// Returns the most by which a goto to either alignment star misses its readings.
+// Returns the most by which a goto to any of the stars misses its readings.
 pub fn Alignment.error(self) -> PointingError {
-  claim @mount.is_within(@goto(@first.position, @first.time), @first.readings, result.on_axes)
-  claim @mount.is_within(@goto(@second.position, @second.time), @second.readings, result.on_axes)
+  claim every star in @sightings {
+    @mount.is_within(@goto(star.position, star.time), star.readings, result.on_axes)
+  }
 
-  // The errors aren't overstated: no smaller figure, in degrees or in counts, covers both gotos.
-  spec to_first = @goto(@first.position, @first.time)
-  spec to_second = @goto(@second.position, @second.time)
+  // The errors aren't overstated: no smaller figure, in degrees or in counts, covers every goto.
   claim every limits: Misses {
-    if @mount.is_within(to_first, @first.readings, limits)
-        and @mount.is_within(to_second, @second.readings, limits) {
+    if every star in @sightings {
+      @mount.is_within(@goto(star.position, star.time), star.readings, limits)
+    } {
       result.on_axes.is_at_most(limits)
     }
   }
 
-  first = @error_at(@first)
-  second = @error_at(@second)
-  PointingError {
-    on_sky: max(first.on_sky, second.on_sky),
-    on_axes: first.on_axes.worst(second.on_axes),
+  claim @star_misses().has(result.on_sky) and every miss in @star_misses() { miss <= result.on_sky }
+
+  no_miss = Miss { angle: 0, counts: 0 }
+  var on_axes = Misses { pan: no_miss, tilt: no_miss }
+  for star in @sightings {
+    on_axes = on_axes.worst(@mount.misses(@goto(star.position, star.time), star.readings))
   }
+
+  PointingError { on_sky: @star_misses().max() else never, on_axes }
 }

@@ -1,7 +1,8 @@
-import ./encoder { Encoder, Miss }
+import ./encoder { Encoder }
 import ./helpers { j2000, position }
 import ./model { Latitude, Longitude, Target, TrueMount, counts_per_degree }
 import ./mount { Axis, Readings }
+import ./pairing { Separations }
 
 const band = Band { min: 20, max: 160 }
 const in_tenths = Axis { encoder: Encoder { counts_per_turn: 3600 } }
@@ -26,7 +27,7 @@ fn Alignment.counts(
 }
 
 test "a perfect equatorial mount reads hour angle and declination" {
-  alignment = align(plain, band, sighting("6h", "0d", 0, 0), sighting("2h", "40d", 600, 400))
+  alignment = align(plain, band, [sighting("6h", "0d", 0, 0), sighting("2h", "40d", 600, 400)])
   expect alignment.counts("3h", "-20d") == (450, 3400)
   expect alignment.counts("3h", "-20d", 2h) == (751, 3400)
   expect degrees.from_radians(sky.latitude(alignment.pan_axis())) == 90
@@ -36,7 +37,7 @@ test "a perfect equatorial mount reads hour angle and declination" {
 }
 
 test "a mismatch is shared equally between the stars" {
-  alignment = align(plain, band, sighting("6h", "0d", 0, 0), sighting("0h", "0d", 910, 0))
+  alignment = align(plain, band, [sighting("6h", "0d", 0, 0), sighting("0h", "0d", 910, 0)])
   expect alignment.counts("6h", "0d") == (5, 0)
   expect alignment.counts("0h", "0d") == (905, 0)
   expect alignment.error().on_sky == 0.5
@@ -45,7 +46,7 @@ test "a mismatch is shared equally between the stars" {
 }
 
 test "stars that were sighted on different sides each get their own readings back" {
-  alignment = align(plain, band, sighting("6h", "0d", 0, 0), sighting("2h", "40d", 2400, 1400))
+  alignment = align(plain, band, [sighting("6h", "0d", 0, 0), sighting("2h", "40d", 2400, 1400)])
   expect alignment.counts("6h", "0d") == (0, 0)
   expect alignment.counts("2h", "40d") == (2400, 1400)
   expect alignment.counts("1h", "30d") == (2550, 1500)
@@ -56,7 +57,8 @@ test "stars that were sighted on different sides each get their own readings bac
 }
 
 test "near the pan axis, the error in pan is larger than on the sky" {
-  error = align(plain, band, sighting("0h", "89d", 900, 890), sighting("6h", "0d", 0, 3598)).error()
+  error =
+    align(plain, band, [sighting("0h", "89d", 900, 890), sighting("6h", "0d", 0, 3598)]).error()
   expect error.on_sky == 0.1
 
   // The star is 1° from the axis, and atan(0.1) is 5.7°.
@@ -64,12 +66,10 @@ test "near the pan axis, the error in pan is larger than on the sky" {
 }
 
 test "a pair that's refused gives no alignment" {
-  expect align(
-    plain,
-    band,
+  expect align(plain, band, [
     sighting("0h", "0d", 0, 0),
     sighting("1h", "0d", 900, 0),
-  ) fails :too_close(_)
+  ]) fails :too_close(_)
 }
 
 type Reading = Int where 0 <= it < 3600
@@ -94,7 +94,7 @@ test "however bad the sightings, the error on the sky is half the mismatch" (
   b: AnySighting,
 ) {
   widest = Band { min: 0.0001, max: 179.9999 }
-  alignment = align(plain, widest, a.sighting(), b.sighting()) catch _ { return }
+  alignment = align(plain, widest, [a.sighting(), b.sighting()]) catch _ { return }
   separations = Separations.of(plain, a.sighting(), b.sighting())
   mismatch = (separations.measured.units - separations.expected.units).abs()
   expect (2 * alignment.error().on_sky.units - mismatch).abs() <= 2  // Each figure is rounded.
@@ -109,7 +109,7 @@ fn widest_pan(on_sky: F64, tilt: Reading) -> F64 {
 }
 
 test "an axis's error is no more than the mismatch explains" (a: AnySighting, b: AnySighting) {
-  alignment = align(plain, band, a.sighting(), b.sighting()) catch _ { return }
+  alignment = align(plain, band, [a.sighting(), b.sighting()]) catch _ { return }
   separations = Separations.of(plain, a.sighting(), b.sighting())
   mismatch = (separations.measured.units - separations.expected.units).abs()
   on_sky = F64(mismatch + 1) / 2.0 / 10_000.0  // Each separation is rounded.
@@ -122,7 +122,7 @@ test "an axis's error is no more than the mismatch explains" (a: AnySighting, b:
 }
 
 test "a star on the pan axis fixes no pan, so that error can be half a turn" {
-  error = align(plain, band, sighting("0h", "90d", 0, 900), sighting("6h", "0d", 0, 2)).error()
+  error = align(plain, band, [sighting("0h", "90d", 0, 900), sighting("6h", "0d", 0, 2)]).error()
   expect error.on_sky == 0.1
   expect error.on_axes
     == Misses { pan: Miss { angle: 180, counts: 1800 }, tilt: Miss { angle: 0.1, counts: 1 } }
@@ -139,7 +139,7 @@ test "after good sightings, a goto points at the object" (
 ) {
   first = truth.sight(stars.0, night, sides.0)
   second = truth.sight(stars.1, night, sides.1)
-  alignment = align(truth.as_described(), band, first, second) catch refusal {
+  alignment = align(truth.as_described(), band, [first, second]) catch refusal {
     expect refusal is not :readings_in_line
     return
   }

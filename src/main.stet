@@ -5,13 +5,15 @@ import system
 import unix { Stderr }
 import ./degrees { Degrees }
 import ./encoder { CountsPerTurn, Encoder }
+import ./kept { StarLimit }
 import ./mount { Axis, Mount }
 import ./pairing { Band }
 import ./report { MountKind }
 import ./session { Session, Setup }
 import ./stars
 
-// Aligns a telescope mount on two stars, and prints the axis angles that point it at an object.
+// Aligns a telescope mount on two or more stars, and prints the axis angles that point at an
+// object.
 type Command =
   // answer "star OBJECT PAN TILT TIME", "goto OBJECT TIME" and "drop OBJECT" lines
   | align(file: cli.FileOrDash?, Options)
@@ -29,6 +31,7 @@ data Options {
   reverse_pan: Bool,                 // pan counts up as azimuth or hour angle goes down
   reverse_tilt: Bool,                // tilt counts up as altitude or declination goes down
   mount: MountKind = :altazimuth,    // the kind of mount
+  stars: StarLimit = 2,              // align on the latest N stars, from 2 to 12
   min_separation: Separation = 20,   // refuse stars that are closer than this
   max_separation: Separation = 160,  // refuse stars that are further apart than this
   tolerance: Tolerance = 0.5,        // warn if the measured separation is off by more
@@ -90,7 +93,7 @@ fn refuse(line_number: Int, reason: Str) {
 
 // Answers each line as it arrives, and carries on after a mistake, since the user may be typing at
 // the telescope. Returns the exit code.
-fn run_session(take input: io.Reader, setup: Setup) -> u8 {
+fn run_session(take input: io.Reader, setup: Setup, limit: StarLimit) -> u8 {
   // What's printed is the reply to the latest line, and nothing else.
   claim before print(text) { last Session.answer returned reply and text == reply.text }
   claim never uses Stdout except [print]
@@ -117,7 +120,7 @@ fn run_session(take input: io.Reader, setup: Setup) -> u8 {
   // Log.line and io.report drop a line that they can't write, without saying so.
   claim never uses Log except [complain]
 
-  var session = Session(setup), line_number = 0, has_refused = false
+  var session = Session(setup, limit), line_number = 0, has_refused = false
   input.each_line(line => {
     line_number += 1
     reply = session.answer(line, Clock.now()) catch invalid {
@@ -142,7 +145,8 @@ fn run_session(take input: io.Reader, setup: Setup) -> u8 {
 
 fn run(command: Command) -> u8 {
   match command {
-    :align(file, options) => run_session(io.reader_or_stdin(file?.path()), options.setup())
+    :align(file, options) =>
+      run_session(io.reader_or_stdin(file?.path()), options.setup(), options.stars)
     :stars => {
       print(stars.listing())
       0

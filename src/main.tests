@@ -386,6 +386,8 @@ test "a bad command line exits with 2" with scenarios {
     ("--counts 9 --max-separation 180", "has to be over 0 and under 180"),
     ("--counts 9 --min-separation 170", "--min-separation is above --max-separation"),
     ("--counts 9 --tolerance -1", "has to be from 0 to 180"),
+    ("--counts 9 --stars 1", "has to be from 2 to 12"),
+    ("--counts 9 --stars 13", "has to be from 2 to 12"),
     ("--counts 9 missing", "no such file or folder"),
   )
   with_tool(() => {

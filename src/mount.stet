@@ -49,6 +49,13 @@ pub spec fn Misses.is_at_most(self, limits: Misses) -> Bool {
   @pan.is_at_most(limits.pan) and @tilt.is_at_most(limits.tilt)
 }
 
+// Returns where the tilt encoder is when the tube is square to the pan axis.
+pub fn Mount.tilt_zero(self) -> Setting {
+  claim @tilt.encoder.is_nearest(result)
+
+  @tilt.setting(0.0)
+}
+
 pub fn Mount.direction(self, readings: Readings) -> Direction {
   sky.direction(-@pan.radians(readings.pan), @tilt.radians(readings.tilt))
 }

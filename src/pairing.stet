@@ -1,4 +1,4 @@
-// Decides whether two sightings are fit to align on.
+// Decides whether sightings are fit to align on.
 import ./degrees { Arc }
 import ./mount { Mount, Readings }
 import ./sky { Direction, Position }
@@ -9,6 +9,20 @@ pub fn Sighting.direction(self) -> Direction { @position.direction_at(@time) }
 
 // The separations that are allowed, including both ends.
 pub data Band { min: Arc, max: Arc } where 0 < min <= max < 180
+
+// Whether some two of the stars have a catalog separation in the band.
+pub spec fn Band.holds_a_pair(self, sightings: [Sighting]) -> Bool {
+  any j in 0..sightings.size {
+    any i in 0..j {
+      @min
+        <= sky.separation(
+          sightings[i].position.catalog_direction(),
+          sightings[j].position.catalog_direction(),
+        )
+        <= @max
+    }
+  }
+}
 
 pub data Separations {
   catalog: Arc,
@@ -59,4 +73,24 @@ pub fn Separations.mismatch_over(self, tolerance: Arc) -> Arc? {
 
   mismatch = max(@measured, @expected) - min(@measured, @expected)
   if mismatch > tolerance { mismatch } else { none }
+}
+
+pub fn is_accepted(mount: Mount, band: Band, first: Sighting, second: Sighting) -> Bool {
+  Separations.of(mount, first, second).refusal(band) is none
+}
+
+// Returns none if any pair is accepted, and otherwise why the latest two aren't.
+pub fn refusal(mount: Mount, band: Band, sightings: [Sighting]) -> Refusal? {
+  require sightings.size >= 2
+  claim (result is none) == any j in 0..sightings.size {
+    any i in 0..j { is_accepted(mount, band, sightings[i], sightings[j]) }
+  }
+
+  latest = sightings.size - 1
+  reason = try Separations.of(mount, sightings[latest - 1], sightings[latest]).refusal(band)
+  for j, second in sightings {
+    if sightings[..j].any(first => is_accepted(mount, band, first, second)) { return none }
+  }
+
+  reason
 }

@@ -2,7 +2,7 @@
 import time
 import ./alignment { Alignment, PointingError }
 import ./degrees { Arc, Degrees }
-import ./encoder { Miss }
+import ./encoder { Miss, Setting }
 import ./layout
 import ./mount { Pose }
 import ./pairing { Band, Refusal, Separations }
@@ -20,11 +20,12 @@ fn miss_text(miss: Miss) -> Text {
   "{shown(miss.angle)} ({miss.counts.with_noun("count", "counts")})"
 }
 
+fn setting_text(axis: Setting) -> Text { "{shown(axis.angle)} (count {axis.count})" }
+
 fn pose_text(pose: Pose) -> Text {
   claim result == layout.pose(pose)
 
-  "pan {shown(pose.pan.angle)} (count {pose.pan.count}), "
-    + "tilt {shown(pose.tilt.angle)} (count {pose.tilt.count})"
+  "pan {setting_text(pose.pan)}, tilt {setting_text(pose.tilt)}"
 }
 
 // An encoder that counts the wrong way fits two stars just as well, as a mirror image. This line
@@ -71,6 +72,33 @@ pub fn aligned(pair: Str, alignment: Alignment, separations: Separations, kind: 
     """
 }
 
+// Lists names as "A, B and C".
+pub fn listed(names: [Text]) -> Text {
+  require names.size >= 2
+
+  last = names.size - 1
+  "{names[..last].join(", ")} and {names[last]}"
+}
+
+fn star_misses_text(names: [Text], misses: [Arc]) -> Text {
+  require names.size == misses.size
+
+  List.filled_by(names.size, at => "{names[at]} {shown(misses[at])}").join(", ")
+}
+
+pub fn aligned_on_many(names: [Text], alignment: Alignment, kind: MountKind) -> Text {
+  require names.size == alignment.sightings.size
+
+  """
+    Aligned on {listed(names)}.
+      Star misses:     {star_misses_text(names, alignment.star_misses())}
+      Tilt zero:       {setting_text(alignment.mount.tilt_zero())}, as given
+      Pointing error:  {error_text(alignment.error())}
+      Pan axis:        {pan_axis_text(alignment.pan_axis(), kind)}
+
+    """
+}
+
 pub fn goto(alignment: Alignment, object: Object, when: Moment, kind: MountKind) -> Text {
   spec usual = alignment.goto(object.position, when)
   spec other = alignment.flipped_goto(object.position, when)
@@ -109,7 +137,16 @@ pub fn mismatch(amount: Arc, tolerance: Arc) -> Text {
     + "Check the stars, the readings and the times"
 }
 
-pub fn refusal(reason: Refusal, band: Band) -> Text {
+// `reason` is about the latest two stars.
+pub fn refusal(names: [Text], reason: Refusal, band: Band) -> Text {
+  require names.size >= 2
+
+  latest_two = "{listed(names.last_items(2))} are {reason_text(reason, band)}"
+  if names.size == 2 { return latest_two }
+  "no two of {listed(names)} can be aligned on. For example, {latest_two}"
+}
+
+fn reason_text(reason: Refusal, band: Band) -> Text {
   under = "apart, and the minimum is {shown(band.min)}"
   over = "apart, and the maximum is {shown(band.max)}"
   turned = "as the sky turned between the sightings, they were"

@@ -1,7 +1,7 @@
 // Keeps the stars and their alignment from line to line, and answers each line.
 import ./alignment { Alignment, align }
 import ./degrees { Arc }
-import ./kept { Kept, Sighted }
+import ./kept { Kept, Sighted, StarLimit }
 import ./mount { Mount }
 import ./pairing { Band, Separations, Sighting }
 import ./report { MountKind }
@@ -23,7 +23,9 @@ pub type Session { setup: Setup, kept: Kept, alignment: Alignment? = none }
     identical(@alignment, judge(@setup, @kept.stars).alignment)
   }
 
-pub fn Session.new(setup: Setup) -> Session { Session { setup, kept: Kept(2) } }
+pub fn Session.new(setup: Setup, limit: StarLimit) -> Session {
+  Session { setup, kept: Kept(limit) }
+}
 
 pub fn Session.is_aligned(self) -> Bool { @alignment is not none }
 
@@ -107,53 +109,59 @@ fn Session.drop(edit self, object: Object) -> Reply {
 // Refused stars leave no alignment, since the mount may have been moved after an earlier one.
 fn judge(setup: Setup, stars: [Sighted]) -> Verdict {
   claim if stars.size < 2 { result.alignment is none and result.reply == Reply {} }
-  claim if stars is [first, second] {
-    spec apart = Separations.of(setup.mount, first.sighting, second.sighting)
-    if apart.refusal(setup.band) is not none {
+  claim if stars.size >= 2 {
+    spec sightings = stars.map(star => star.sighting)
+    if pairing.refusal(setup.mount, setup.band, sightings) is not none {
       result.alignment is none and result.reply.refusal is not none and result.reply.text == ""
     } else {
       result.alignment is some(current)
-        and identical(current.mount, setup.mount)
-        and current.first == first.sighting
-        and current.second == second.sighting
-        and result.reply == Reply {
-          text: report.aligned("{first.label} and {second.label}", current, apart, setup.kind),
-          warning: apart.mismatch_over(setup.tolerance)
-            .map(amount => report.mismatch(amount, setup.tolerance)),
-        }
+        and align(setup.mount, setup.band, sightings) returns fitted
+        and identical(current, fitted)
+        and result.reply == accepted(setup, stars.map(star => star.label), current)
     }
   }
 
-  claim if result.alignment is some(current) {
-    setup.band.min
-      <= sky.separation(
-        current.first.position.catalog_direction(),
-        current.second.position.catalog_direction(),
-      )
-      <= setup.band.max
+  claim if result.alignment is some(current) { setup.band.holds_a_pair(current.sightings) }
+
+  if stars.size < 2 { return Verdict {} }
+  names = stars.map(star => star.label)
+  fitted = align(setup.mount, setup.band, stars.map(star => star.sighting)) catch refusal {
+    return Verdict { reply: Reply { refusal: report.refusal(names, refusal, setup.band) } }
   }
 
-  // There's a warning just when the measured separation is off by more than the tolerance.
-  claim if result.alignment is some(current) {
-    spec apart = Separations.of(current.mount, current.first, current.second)
-    (result.reply.warning is none)
+  Verdict { reply: accepted(setup, names, fitted), alignment: fitted }
+}
+
+// Returns the report on stars that were accepted, and any warning.
+fn accepted(setup: Setup, names: [Text], fitted: Alignment) -> Reply {
+  require names.size == fitted.sightings.size
+  claim result.refusal is none
+  claim if fitted.sightings is [first, second] {
+    spec apart = Separations.of(setup.mount, first, second)
+    result.text == report.aligned(report.listed(names), fitted, apart, setup.kind)
+      and result.warning == apart.mismatch_over(setup.tolerance)
+        .map(amount => report.mismatch(amount, setup.tolerance))
+  } else {
+    result.text == report.aligned_on_many(names, fitted, setup.kind)
+  }
+
+  // A pair gets a warning just when its measured separation is off by more than the tolerance.
+  claim if fitted.sightings is [first, second] {
+    spec apart = Separations.of(setup.mount, first, second)
+    (result.warning is none)
       == (apart.expected - setup.tolerance <= apart.measured <= apart.expected + setup.tolerance)
   }
 
-  [first, second] = stars else return Verdict {}
-  pair = "{first.label} and {second.label}"
-  fitted = align(setup.mount, setup.band, first.sighting, second.sighting) catch refusal {
-    return Verdict { reply: Reply { refusal: "{pair} are {report.refusal(refusal, setup.band)}" } }
+  if fitted.sightings is [first, second] {
+    separations = Separations.of(setup.mount, first, second)
+    mismatch = separations.mismatch_over(setup.tolerance)
+    return Reply {
+      text: report.aligned(report.listed(names), fitted, separations, setup.kind),
+      warning: mismatch.map(amount => report.mismatch(amount, setup.tolerance)),
+    }
   }
 
-  separations = Separations.of(setup.mount, first.sighting, second.sighting)
-  mismatch = separations.mismatch_over(setup.tolerance)
-  reply = Reply {
-    text: report.aligned(pair, fitted, separations, setup.kind),
-    warning: mismatch.map(amount => report.mismatch(amount, setup.tolerance)),
-  }
-
-  Verdict { alignment: fitted, reply }
+  Reply { text: report.aligned_on_many(names, fitted, setup.kind) }
 }
 
 // This is only for its claim. Whichever of two sightings of an object was typed, correcting it gets

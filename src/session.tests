@@ -5,9 +5,9 @@ import ./transcript
 
 const in_tenths = Axis { encoder: Encoder { counts_per_turn: 3600 } }
 
-fn start(kind: MountKind = :altazimuth) -> Session {
+fn start(kind: MountKind = :altazimuth, limit: StarLimit = 2) -> Session {
   mount = Mount { pan: in_tenths, tilt: in_tenths }
-  Session(Setup { mount, kind, band: Band { min: 20, max: 160 }, tolerance: 0.5 })
+  Session(Setup { mount, kind, band: Band { min: 20, max: 160 }, tolerance: 0.5 }, limit)
 }
 
 // At J2000 the catalog needs no precession, so the expected figures can be worked out by hand.
@@ -205,6 +205,38 @@ test "dropping a star that isn't kept is refused, and changes nothing" {
   name = each("Sirius", "Pollux")
   expect session.refusal("drop {name}") == "{name} isn't one of the kept stars"
   expect session.type_in("goto Deneb now") == before
+}
+
+test "three stars are accepted if any pair of them is" {
+  // Only the stars at 0d and 30d are far enough apart.
+  var session = start(limit: 3)
+  for degrees in each([0, 30, 15], [0, 15, 30], [15, 0, 30]) {
+    _ = session.type_in("star {degrees}d 0d {300 - 10 * degrees} 0 now")
+  }
+
+  expect session.type_in("goto 0d 40d now").text
+    .ends_with("pan 30.0000° (count 300), tilt 40.0000° (count 400)\n")
+}
+
+test "with no such pair they're refused, and are still kept" {
+  var session = start(limit: 4)
+  for line in ["star Vega 0 0 now", "star Castor 0 0 now"] { _ = session.type_in(line) }
+  expect session.type_in("star Pollux 0 0 now") == Reply {
+    refusal: "no two of Vega, Castor and Pollux can be aligned on. For example, Castor and Pollux "
+      + "are too close together: they're 4.5056° apart, and the minimum is 20.0000°",
+  }
+
+  expect not session.is_aligned()
+  expect session.type_in("star Vega 1080 0 now").text
+    .starts_with("Aligned on Castor, Pollux and Vega.")
+}
+
+test "on a tie, a goto uses the side of the oldest of the nearest stars" {
+  (north, south) = ("star 0h 30d 1800 1200 now", "star 0h -30d 1800 600 now")
+  (first, second, lines) = each((north, south, 2), (south, north, 1))
+  var session = start(limit: 3)
+  for line in ["star 4h 0d 900 300 now", first, second] { _ = session.type_in(line) }
+  expect session.type_in("goto 20h 0d now").text.lines().size == lines
 }
 
 test "a mistyped line changes nothing" {
