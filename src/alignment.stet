@@ -1,16 +1,21 @@
 // The rotation from a mount to the sky, fitted to two or more sightings.
+import math { pi }
 import vectors { vec3 }
 import extra/space { Mat3 }
 import ./degrees { Arc }
 import ./encoder { Miss }
-import ./fit { Match }
+import ./fit { Match, Tiltable }
 import ./mount { Misses, Mount, Pose, Side }
 import ./pairing { Band, Sighting }
 import ./sky { Direction, Position }
 
+// How far the fitted tilt zero may be from the given one, in degrees.
+pub const max_tilt_correction = 10
+
 // Only `align` makes one, so its sightings always include a pair that was accepted.
 pub type Alignment {
-  pub readonly mount: Mount,
+  pub readonly mount: Mount,  // with the tilt zero that's in use
+  pub readonly is_zero_fitted: Bool,
   pub readonly sightings: List<Sighting>,  // oldest first
   to_sky: Mat3<F64>,
 }
@@ -30,6 +35,10 @@ fn frame(a: Direction, b: Direction) -> Mat3<F64> {
   Mat3 { x, y, z: x.cross(y) }
 }
 
+fn matched(mount: Mount, star: Sighting) -> Match {
+  Match { in_sky: star.direction(), in_mount: mount.direction(star.readings) }
+}
+
 fn best_rotation(mount: Mount, sightings: [Sighting]) -> Mat3<F64> {
   // Unlike the general fit, this stays accurate for a pair that's very close together.
   if sightings is [first, second] {
@@ -38,9 +47,16 @@ fn best_rotation(mount: Mount, sightings: [Sighting]) -> Mat3<F64> {
     return in_sky.times(in_mount.transpose())
   }
 
-  fit.rotation(sightings.map(star => {
-    Match { in_sky: star.direction(), in_mount: mount.direction(star.readings) }
-  }))
+  fit.rotation(sightings.map(star => matched(mount, star)))
+}
+
+fn best_tilt_correction(mount: Mount, sightings: [Sighting]) -> F64 {
+  raised = mount.with_tilt_correction(pi / 2.0)
+  stars = sightings.map(star => {
+    Tiltable { star: matched(mount, star), upward: raised.direction(star.readings) }
+  })
+
+  fit.tilt_correction(stars, F64(max_tilt_correction).to_radians())
 }
 
 // Fails with a pairing.Refusal.
@@ -48,12 +64,26 @@ pub fn align(mount: Mount, band: Band, sightings: [Sighting]) -> Alignment {
   require sightings.size >= 2
   claim if succeeds { band.holds_a_pair(sightings) }
   claim fails == (pairing.refusal(mount, band, sightings) is not none)
+  claim if succeeds { result.sightings == sightings }
+
+  // Fitting changes only the tilt zero, and that's as given unless the stars can fix it.
   claim if succeeds {
-    identical(result.mount, mount) and result.sightings == sightings
+    result.is_zero_fitted == pairing.can_fit_tilt_zero(mount, band, sightings)
+      and identical(result.mount, mount.with_tilt_correction(result.mount.tilt.correction))
+      and (result.is_zero_fitted or identical(result.mount, mount))
   }
 
+  claim if succeeds and sightings.size == 2 { not result.is_zero_fitted }
+
   if pairing.refusal(mount, band, sightings) is some(refusal) { fail refusal }
-  Alignment { mount, sightings, to_sky: best_rotation(mount, sightings) }
+  is_zero_fitted = pairing.can_fit_tilt_zero(mount, band, sightings)
+  fitted = if is_zero_fitted {
+    mount.with_tilt_correction(best_tilt_correction(mount, sightings))
+  } else {
+    mount
+  }
+
+  Alignment { mount: fitted, is_zero_fitted, sightings, to_sky: best_rotation(fitted, sightings) }
 }
 
 // Returns where the pan axis points, in the frame that turns with the Earth.

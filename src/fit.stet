@@ -6,6 +6,64 @@ import ./sky { Direction }
 // One star's direction, and the direction of its readings.
 pub data Match { in_sky: Direction, in_mount: Direction }
 
+// A match, and where the tube would point with a quarter turn more tilt.
+pub data Tiltable { star: Match, upward: Direction }
+
+fn Tiltable.tilted(self, cos: F64, sin: F64) -> Tiltable {
+  Tiltable {
+    star: Match { ..@star, in_mount: @star.in_mount * cos + @upward * sin },
+    upward: @upward * cos - @star.in_mount * sin,
+  }
+}
+
+// How well the best rotation fits once `correction` is added to every tilt. `cost` is the sum of
+// squared chords, and `is_falling` says whether a larger correction would lower it.
+data Trial { correction: F64, cost: F64, is_falling: Bool }
+
+fn trial(stars: [Tiltable], correction: F64) -> Trial {
+  (cos, sin) = (correction.cos(), correction.sin())
+  tilted = stars.map(star => star.tilted(cos, sin))
+  to_mount = rotation(tilted.map(each => each.star)).transpose()
+  var cost = 0.0, slope = 0.0
+  for Tiltable { star, upward } in tilted {
+    chord = star.in_mount - to_mount.apply(star.in_sky)
+    cost += chord.length_squared()
+    slope += chord.dot(upward)
+  }
+
+  Trial { correction, cost, is_falling: slope < 0.0 }
+}
+
+const steps_each_way = 40
+
+// Returns the angle to add to every tilt, from -limit to limit, that lets a rotation fit best. Bad
+// sightings can give the cost more than one dip, so this looks along the whole range.
+pub fn tilt_correction(stars: [Tiltable], limit: F64) -> F64 {
+  var before = trial(stars, -limit), best = before
+  for step in 1 - steps_each_way..=steps_each_way {
+    after = trial(stars, limit * (F64(step) / F64(steps_each_way)))
+    if before.is_falling and not after.is_falling {
+      bottom = bottom_of_dip(stars, before, after)
+      if bottom.cost < best.cost { best = bottom }
+    }
+
+    before = after
+  }
+
+  if before.cost < best.cost { before.correction } else { best.correction }
+}
+
+// This follows the slope, since the cost is too flat at the bottom to find it accurately.
+fn bottom_of_dip(stars: [Tiltable], falling: Trial, rising: Trial) -> Trial {
+  var low = falling, high = rising
+  while high.correction - low.correction > 1e-15 {
+    middle = trial(stars, (low.correction + high.correction) / 2.0)
+    if middle.is_falling { low = middle } else { high = middle }
+  }
+
+  high
+}
+
 // Returns the rotation from the mount to the sky that has the least sum of squared chords. It's
 // never a mirror image, however much better one would fit. This is Horn's method, from "Closed-form
 // solution of absolute orientation using unit quaternions" (1987).

@@ -61,3 +61,50 @@ test "a mirror image gets a rotation, even though many tie" {
   expect_rotation(rotation(matches))
   expect (squared_chords(matches, rotation(matches)) - 4.0).abs() < 1e-12
 }
+
+// `lowered_by` is taken off the tube's tilt, in radians.
+fn tiltable(in_sky: Direction, tube: Point, lowered_by: F64 = 0.0) -> Tiltable {
+  (pan, tilt) = (F64(tube.longitude).to_radians(), F64(tube.latitude).to_radians() - lowered_by)
+  Tiltable {
+    star: Match { in_sky, in_mount: sky.direction(pan, tilt) },
+    upward: sky.direction(pan, tilt + 90.0.to_radians()),
+  }
+}
+
+// Fits three exact stars whose tilts are all short by `needed`.
+fn correction_for(turn: Turn, latitude: Latitude, needed: F64) -> F64 {
+  points = [0, 30, 60].map(longitude => Point { longitude, latitude })
+  stars = points.map(point => tiltable(turn.matrix().apply(point.direction()), point, needed))
+  tilt_correction(stars, 0.1)
+}
+
+test "exact stars give back their tilt correction" (turn: Turn) {
+  needed = each(0.0, 0.05, -0.0999, 0.1)
+  expect (correction_for(turn, each(0, 45, 80), needed) - needed).abs() < 1e-11
+}
+
+test "if that's out of range they get the better end, which may be the further one" (turn: Turn) {
+  expect correction_for(turn, each(0, 45), -0.2) == -0.1
+
+  // These stars are 10° from the axis. The ends put them 4.3° short of it, or 7.2° past it.
+  expect correction_for(turn, 80, -0.2) == 0.1
+}
+
+fn cost_at(stars: [(Point, Point)], correction: F64) -> F64 {
+  matches = stars.map(((a, b)) => tiltable(a.direction(), b, -correction).star)
+  squared_chords(matches, rotation(matches))
+}
+
+test "however bad the stars, no other correction in the range fits better" (
+  three: [(Point, Point); 3],
+  more: List<(Point, Point)>,
+) {
+  stars = three + more.first_items(9)
+  limit = 10.0.to_radians()
+  found = tilt_correction(stars.map(((a, b)) => tiltable(a.direction(), b)), limit)
+  expect found.abs() <= limit
+  least = cost_at(stars, found)
+  for step in -97..=97 {
+    expect least <= cost_at(stars, limit * F64(step) / 97.0) + 1e-11
+  }
+}

@@ -9,8 +9,9 @@ import ./encoder { Encoder, Miss, Setting }
 import ./sky { Direction }
 
 // `zero` is the reading at which the axis's own angle is 0. Unless it's reversed, pan counts up
-// clockwise as seen from z, and tilt counts up toward z.
-pub data Axis { encoder: Encoder, zero: Int = 0, is_reversed: Bool = false }
+// clockwise as seen from z, and tilt counts up toward z. A zero that's been fitted is rarely a
+// whole count, so `correction` is added to the axis's own angle, in radians.
+pub data Axis { encoder: Encoder, zero: Int = 0, is_reversed: Bool = false, correction: F64 = 0.0 }
 
 pub data Mount { pan: Axis, tilt: Axis }
 
@@ -28,11 +29,11 @@ pub fn Side.other(self) -> Side {
 
 fn Axis.radians(self, reading: Int) -> F64 {
   turned = @encoder.radians(reading) - @encoder.radians(@zero)
-  if @is_reversed { -turned } else { turned }
+  if @is_reversed { -(turned - @correction) } else { turned + @correction }
 }
 
 fn Axis.setting(self, radians: F64) -> Setting {
-  turned = if @is_reversed { -radians } else { radians }
+  turned = if @is_reversed { -(radians - @correction) } else { radians - @correction }
   @encoder.setting(degrees.axis_angle(turned + @encoder.radians(@zero)))
 }
 
@@ -47,6 +48,10 @@ pub spec fn Mount.is_within(self, pose: Pose, readings: Readings, limits: Misses
 
 pub spec fn Misses.is_at_most(self, limits: Misses) -> Bool {
   @pan.is_at_most(limits.pan) and @tilt.is_at_most(limits.tilt)
+}
+
+pub fn Mount.with_tilt_correction(self, correction: F64) -> Mount {
+  Mount { ..self, tilt: Axis { ..@tilt, correction } }
 }
 
 // Returns where the tilt encoder is when the tube is square to the pan axis.

@@ -94,3 +94,43 @@ pub fn refusal(mount: Mount, band: Band, sightings: [Sighting]) -> Refusal? {
 
   reason
 }
+
+// Whether two pan readings are at least 60° apart, the short way around.
+fn are_pans_apart(mount: Mount, first: Sighting, second: Sighting) -> Bool {
+  spec turn = mount.pan.encoder.counts_per_turn
+  claim result
+    == (60 * turn <= 360 * (first.readings.pan - second.readings.pan).abs() <= 300 * turn)
+
+  counts_per_turn = mount.pan.encoder.counts_per_turn
+  one_way = (first.readings.pan - second.readings.pan).abs()
+  min(one_way, counts_per_turn - one_way) >= counts_per_turn.ceil_div(6)
+}
+
+// At a single pan, a wrong tilt zero looks just like a mount that leans.
+fn is_wide_triangle(mount: Mount, band: Band, a: Sighting, b: Sighting, c: Sighting) -> Bool {
+  (are_pans_apart(mount, a, b) or are_pans_apart(mount, a, c) or are_pans_apart(mount, b, c))
+    and is_accepted(mount, band, a, b)
+    and is_accepted(mount, band, a, c)
+    and is_accepted(mount, band, b, c)
+}
+
+// Whether the stars are spread widely enough for the tilt zero to be fitted to them.
+pub fn can_fit_tilt_zero(mount: Mount, band: Band, sightings: [Sighting]) -> Bool {
+  claim result == any k in 0..sightings.size {
+    any j in 0..k {
+      any i in 0..j {
+        is_wide_triangle(mount, band, sightings[i], sightings[j], sightings[k])
+      }
+    }
+  }
+
+  for k in 0..sightings.size {
+    for j in 0..k {
+      for i in 0..j {
+        if is_wide_triangle(mount, band, sightings[i], sightings[j], sightings[k]) { return true }
+      }
+    }
+  }
+
+  false
+}

@@ -1,4 +1,4 @@
-import ./encoder { Encoder }
+import ./encoder { CountsPerTurn, Encoder }
 import ./helpers { moment, position }
 import ./mount { Axis }
 
@@ -46,4 +46,36 @@ test "readings along one line are refused" {
 test "a mismatch has to be more than the tolerance, either way" {
   expect separations(each("89.5d", "90.5d"), 0s, 90).mismatch_over(0.5) is none
   expect separations(each("89.4999d", "90.5001d"), 0s, 90).mismatch_over(0.5) == 0.5001
+}
+
+// Each star is its right ascension on the equator, and its pan reading.
+fn can_fit(stars: [(Int, Int)], counts_per_turn: CountsPerTurn = 360) -> Bool {
+  mount = Mount { pan: Axis { encoder: Encoder { counts_per_turn } }, tilt: in_degrees }
+  sightings = stars.map(((right_ascension, pan)) => Sighting {
+    position: position("{right_ascension}d", "0d"),
+    readings: Readings { pan, tilt: 0 },
+    time: moment("2000-01-01T20:00:00Z"),
+  })
+
+  can_fit_tilt_zero(mount, band, sightings)
+}
+
+test "the tilt zero needs two pans that are 60° apart, the short way around" {
+  expect can_fit([(0, 0), (30, 30), (60, each(60, 300))])
+  expect can_fit([(0, 30), (30, 0), (60, 60)]) and can_fit([(0, 0), (30, 60), (60, 30)])
+  expect not can_fit([(0, 0), (30, 30), (60, 59)])
+  expect not can_fit([(0, 0), (30, 330), (60, 301)])
+  expect can_fit([(0, 0), (30, 800), (60, 1667)], counts_per_turn: 10_000)
+  expect not can_fit([(0, 0), (30, 800), (60, 1666)], counts_per_turn: 10_000)
+}
+
+test "and they have to be among three stars that are accepted in all three pairs" {
+  expect not can_fit([(0, 0), (90, 90)])
+  expect not can_fit([(0, 0), (90, 90), (each(10, 100), 130)])
+  expect not can_fit([(0, 0), (10, 90), (90, 130)])
+  expect not can_fit([(0, 0), (90, 90), (130, 90)])
+
+  // The last star has the only pan that's far enough, but it's too close to two of the others.
+  expect not can_fit([(0, 0), (30, 30), (55, 55), (15, 120)])
+  expect can_fit([(0, 0), (30, 30), (55, 55), (5, 120)])
 }

@@ -89,10 +89,11 @@ fn star_misses_text(names: [Text], misses: [Arc]) -> Text {
 pub fn aligned_on_many(names: [Text], alignment: Alignment, kind: MountKind) -> Text {
   require names.size == alignment.sightings.size
 
+  source = if alignment.is_zero_fitted { "fitted" } else { "as given" }
   """
     Aligned on {listed(names)}.
       Star misses:     {star_misses_text(names, alignment.star_misses())}
-      Tilt zero:       {setting_text(alignment.mount.tilt_zero())}, as given
+      Tilt zero:       {setting_text(alignment.mount.tilt_zero())}, {source}
       Pointing error:  {error_text(alignment.error())}
       Pan axis:        {pan_axis_text(alignment.pan_axis(), kind)}
 

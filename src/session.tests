@@ -239,6 +239,22 @@ test "on a tie, a goto uses the side of the oldest of the nearest stars" {
   expect session.type_in("goto 20h 0d now").text.lines().size == lines
 }
 
+test "the fitted zero decides whether a star is past the zenith" {
+  // The zenith is at 0h 0d, and every tilt reading is `off` counts more than it should be.
+  (off, star, tilt, lines) = each(
+    (30, "0h 1d", 890, 1),
+    (30, "0h 0d", 900, 1),
+    (-30, "0h 0d", 900, 1),
+    (-30, "0h -1d", 910, 2),
+  )
+  var session = start(limit: 3)
+  _ = session.type_in("star 4h 0d 900 {300 + off} now")
+  _ = session.type_in("star 0h -60d 1800 {300 + off} now")
+  zero = if off > 0 { "3.0000° (count 30)" } else { "357.0000° (count 3570)" }
+  expect session.type_in("star {star} 0 {tilt + off} now").text.contains("{zero}, fitted")
+  expect session.type_in("goto 0h 10d now").text.lines().size == lines
+}
+
 test "a mistyped line changes nothing" {
   var session = start()
   _ = session.type_in("star Vega 0 0 now")
