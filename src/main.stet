@@ -34,7 +34,7 @@ data Options {
   stars: StarLimit = 2,              // align on the latest N stars, from 2 to 12
   min_separation: Separation = 20,   // refuse stars that are closer than this
   max_separation: Separation = 160,  // refuse stars that are further apart than this
-  tolerance: Tolerance = 0.5,        // warn if the measured separation is off by more
+  tolerance: Tolerance = 0.5,        // warn if a separation is off by more, or a miss is over half
 }
   where min_separation <= max_separation, "--min-separation is above --max-separation",
     0 <= tilt_zero < (tilt_counts else counts),

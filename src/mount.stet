@@ -50,6 +50,10 @@ pub spec fn Misses.is_at_most(self, limits: Misses) -> Bool {
   @pan.is_at_most(limits.pan) and @tilt.is_at_most(limits.tilt)
 }
 
+pub fn Mount.with_pan_reversed(self) -> Mount {
+  Mount { ..self, pan: Axis { ..@pan, is_reversed: not @pan.is_reversed } }
+}
+
 pub fn Mount.with_tilt_correction(self, correction: F64) -> Mount {
   Mount { ..self, tilt: Axis { ..@tilt, correction } }
 }

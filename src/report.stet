@@ -1,7 +1,8 @@
 // The wording of what the program prints.
 import time
-import ./alignment { Alignment, PointingError }
+import ./alignment { Alignment, PointingError, max_tilt_correction }
 import ./degrees { Arc, Degrees }
+import ./doubts { Suspect }
 import ./encoder { Miss, Setting }
 import ./layout
 import ./mount { Pose }
@@ -136,6 +137,18 @@ pub fn mismatch(amount: Arc, tolerance: Arc) -> Text {
 
   "the measured separation is off by {shown(amount)}, and the tolerance is {shown(tolerance)}. "
     + "Check the stars, the readings and the times"
+}
+
+pub fn large_miss(names: [Text], alignment: Alignment, suspect: Suspect, tolerance: Arc) -> Text {
+  amount =
+    "{shown(alignment.error().on_sky)}, which is over half the tolerance of {shown(tolerance)}"
+  match suspect {
+    :wrong_way => "a star misses by {amount}. An encoder may count the wrong way, so try adding or "
+      + "removing either --reverse-pan or --reverse-tilt"
+    :tilt_zero => "a star misses by {amount}. Check --tilt-zero, since the fitted zero is a full "
+      + "{max_tilt_correction}° from it"
+    :star(at) => "{names[at]} misses by {amount}. Sight it again, or drop it"
+  }
 }
 
 // `reason` is about the latest two stars.

@@ -1,6 +1,7 @@
 // Keeps the stars and their alignment from line to line, and answers each line.
 import ./alignment { Alignment, align }
 import ./degrees { Arc }
+import ./doubts
 import ./kept { Kept, Sighted, StarLimit }
 import ./mount { Mount }
 import ./pairing { Band, Separations, Sighting }
@@ -143,13 +144,19 @@ fn accepted(setup: Setup, names: [Text], fitted: Alignment) -> Reply {
         .map(amount => report.mismatch(amount, setup.tolerance))
   } else {
     result.text == report.aligned_on_many(names, fitted, setup.kind)
+      and result.warning == doubts.suspect(setup.mount, setup.band, fitted, setup.tolerance)
+        .map(suspect => report.large_miss(names, fitted, suspect, setup.tolerance))
   }
 
-  // A pair gets a warning just when its measured separation is off by more than the tolerance.
+  // A pair gets a warning just when its measured separation is off by more than the tolerance, and
+  // more stars get one just when a miss is over half of it.
   claim if fitted.sightings is [first, second] {
     spec apart = Separations.of(setup.mount, first, second)
     (result.warning is none)
       == (apart.expected - setup.tolerance <= apart.measured <= apart.expected + setup.tolerance)
+  } else {
+    (result.warning is none)
+      == every miss in fitted.star_misses() { 2 * miss.units <= setup.tolerance.units }
   }
 
   if fitted.sightings is [first, second] {
@@ -161,7 +168,11 @@ fn accepted(setup: Setup, names: [Text], fitted: Alignment) -> Reply {
     }
   }
 
-  Reply { text: report.aligned_on_many(names, fitted, setup.kind) }
+  suspect = doubts.suspect(setup.mount, setup.band, fitted, setup.tolerance)
+  Reply {
+    text: report.aligned_on_many(names, fitted, setup.kind),
+    warning: suspect.map(blamed => report.large_miss(names, fitted, blamed, setup.tolerance)),
+  }
 }
 
 // This is only for its claim. Whichever of two sightings of an object was typed, correcting it gets

@@ -1,0 +1,52 @@
+// Decides whether an alignment on three or more stars gets a warning, and what to blame.
+import ./alignment { Alignment, align, max_tilt_correction }
+import ./degrees { Arc }
+import ./mount { Mount }
+import ./pairing { Band, Sighting }
+
+// A star is given by its place among the sightings.
+pub type Suspect = wrong_way | tilt_zero | star(Int)
+
+fn fits_well(fitted: Alignment, tolerance: Arc) -> Bool {
+  claim result == every miss in fitted.star_misses() { miss.units + miss.units <= tolerance.units }
+
+  fitted.star_misses().all(miss => 2 * miss.units <= tolerance.units)
+}
+
+// Reversing either encoder gives a mirror image, so this finds a wrong-way tilt encoder too.
+fn fits_well_reversed(mount: Mount, band: Band, sightings: [Sighting], tolerance: Arc) -> Bool {
+  require sightings.size >= 2
+
+  reversed = align(mount.with_pan_reversed(), band, sightings) catch _ { return false }
+  fits_well(reversed, tolerance)
+}
+
+// This compares a rounded angle, so that it agrees with the zero that's printed.
+fn is_zero_at_limit(fitted: Alignment) -> Bool {
+  fitted.is_zero_fitted
+    and degrees.from_radians(fitted.mount.tilt.correction).abs() == max_tilt_correction
+}
+
+// Returns none if there's no warning. `mount` is as the user described it.
+pub fn suspect(mount: Mount, band: Band, fitted: Alignment, tolerance: Arc) -> Suspect? {
+  spec misses = fitted.star_misses()
+  spec is_mirrored = fits_well_reversed(mount, band, fitted.sightings, tolerance)
+  claim (result is not none) == any miss in misses { 2 * miss.units > tolerance.units }
+  claim if result is some(blamed) {
+    match blamed {
+      :wrong_way => is_mirrored
+      :tilt_zero => not is_mirrored and is_zero_at_limit(fitted)
+      :star(worst) => not is_mirrored
+        and not is_zero_at_limit(fitted)
+        and 0 <= worst < misses.size
+        and every at, miss in misses {
+          if at < worst { miss < misses[worst] } else { miss <= misses[worst] }
+        }
+    }
+  }
+
+  if fits_well(fitted, tolerance) { return none }
+  if fits_well_reversed(mount, band, fitted.sightings, tolerance) { return :wrong_way }
+  if is_zero_at_limit(fitted) { return :tilt_zero }
+  :star(fitted.star_misses().find_max_by(miss => miss) else never)
+}

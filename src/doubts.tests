@@ -1,0 +1,72 @@
+import ./encoder { Encoder }
+import ./helpers { j2000, position }
+import ./mount { Axis, Readings }
+
+const band = Band { min: 20, max: 160 }
+const fine = Axis { encoder: Encoder { counts_per_turn: 3_600_000 } }
+const plain = Mount { pan: fine, tilt: fine }
+
+fn counts(angle: F64) -> Int { degrees.axis_angle(angle.to_radians()).units }
+
+// A perfect equatorial mount would read minus the right ascension, and the declination.
+fn sighting(right_ascension: Int, declination: Int, pan: F64, tilt: F64) -> Sighting {
+  Sighting {
+    position: position("{right_ascension}d", "{declination}d"),
+    readings: Readings { pan: counts(pan), tilt: counts(tilt) },
+    time: j2000(),
+  }
+}
+
+fn suspect_among(stars: [Sighting], tolerance: Arc = 0.5, mount: Mount = plain) -> Suspect? {
+  suspect(mount, band, align(mount, band, stars), tolerance)
+}
+
+// Each reading is multiplied by its axis's sign, and `tilt_off` is added to the tilts.
+fn spread(pan_sign: F64 = 1.0, tilt_sign: F64 = 1.0, tilt_off: F64 = 0.0) -> List<Sighting> {
+  [(0, 10), (90, 50), (200, 30), (290, -10)].map(
+    ((right_ascension, declination)) => sighting(
+      right_ascension,
+      declination,
+      -F64(right_ascension) * pan_sign,
+      F64(declination) * tilt_sign + tilt_off,
+    )
+  )
+}
+
+test "a miss has to be over half the tolerance" {
+  // The middle star is 0.3° out along the line, so it misses by 0.2° and the others by 0.1°.
+  stars = [sighting(0, 0, 0.0, 0.0), sighting(25, 0, -25.3, 0.0), sighting(50, 0, -50.0, 0.0)]
+  expect suspect_among(stars, 0.4) is none
+  expect suspect_among(stars, 0.3999) == :star(1)
+}
+
+test "of stars that miss equally, the oldest is named" {
+  (middle, west, east) =
+    (sighting(25, 0, -25.0, 0.0), sighting(0, 0, 1.0, 0.0), sighting(50, 0, -51.0, 0.0))
+  expect suspect_among(each([middle, west, east], [middle, east, west])) == :star(1)
+}
+
+test "either encoder may count the wrong way, or have been reversed by mistake" {
+  (pan_sign, tilt_sign) = each((-1.0, 1.0), (1.0, -1.0))
+  stars = spread(pan_sign, tilt_sign, tilt_off: each(0.0, 7.0))
+  expect suspect_among(stars) == :wrong_way
+  expect suspect_among(stars, mount: plain.with_pan_reversed()) is none
+  expect suspect_among(stars, mount: Mount { ..plain, tilt: Axis { ..fine, is_reversed: true } })
+    is none
+  expect suspect_among(spread(), mount: plain.with_pan_reversed()) == :wrong_way
+}
+
+test "a wrong way isn't blamed if reversing would still get a warning" {
+  expect suspect_among(spread(pan_sign: -1.0, tilt_off: 15.0)) is some(:tilt_zero | :star(_))
+}
+
+test "the zero is blamed if it's a full 10° out, and only if a miss is too large" {
+  sign = each(-1.0, 1.0)
+  expect suspect_among(spread(tilt_off: sign * each(9.0, 10.0, 10.1))) is none
+  expect suspect_among(spread(tilt_off: sign * 12.0)) == :tilt_zero
+}
+
+test "stars in a line hide a wrong-way encoder" {
+  stars = [0, 50, 100].map(along => sighting(along, 0, F64(along), 0.0))
+  expect suspect_among(stars) is none
+}
