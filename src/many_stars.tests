@@ -1,6 +1,9 @@
 // Whole nights with --stars, through the real main on a simulated machine.
 import server/scenarios { CommandResult, run_command }
 import ./main
+import ./model { Target, TrueMount, counts_per_degree, degrees_apart }
+import ./mount { Readings, Side }
+import ./transcript { Figures }
 
 fn expect_night(options: Str, input: Str, expected: CommandResult) {
   scenarios.run(main.main, autostart: false, () => {
@@ -324,4 +327,146 @@ test "a zero that's over 10° out is blamed" with scenarios {
 
     """
   expect_night("--counts 10000 --stars 3", input, CommandResult { stdout: output, stderr: errors })
+}
+
+// Keeps the first star of each object, and at most twelve, so that none is replaced or pushed out.
+fn distinct<T: Copy>(stars: [(Target, T)]) -> List<(Target, T)> {
+  var kept = List<(Target, T)>()
+  for star in stars {
+    if kept.size < 12 and not kept.any(other => other.0.is_same_object(star.0)) { kept.push(star) }
+  }
+
+  kept
+}
+
+// Returns the lines from the report on the last star onward, and what was said of that star's line.
+fn last_report(result: CommandResult, stars: Int, gotos: Int) -> (List<Text>, List<Text>) {
+  lines = result.stdout.lines().last_items(5 + 2 * gotos).map(line => "{line}")
+  complaints = result.stderr.lines().filter(line => line.starts_with("twostar: line {stars}: "))
+  (lines, complaints.map(line => "{line}"))
+}
+
+fn printed_counts(line: Str) -> Readings {
+  Readings { pan: transcript.axis(line, "pan").count, tilt: transcript.axis(line, "tilt").count }
+}
+
+// Whether some three stars are plainly in the band in all three pairs, with pans plainly 60° apart.
+fn is_well_spread(truth: TrueMount, date: u16, stars: [(Target, Side)]) -> Bool {
+  pans = stars.map(((target, side)) => truth.sight(target, date, side).readings.pan)
+  var partners = List.filled(stars.size, List<Int>())
+  for i, (a, _) in stars {
+    for j, (b, _) in stars {
+      catalog = degrees_apart(a.in_catalog(), b.in_catalog())
+      expected = degrees_apart(a.of_date(date), b.of_date(date))
+      if 20.001 < catalog < 159.999 and 20.001 < expected < 159.999 { partners[i].push(j) }
+    }
+  }
+
+  for i, others in partners {
+    for j in others {
+      is_wide = 60 * counts_per_degree <= (pans[i] - pans[j]).abs() <= 300 * counts_per_degree
+      if is_wide and others.any(k => partners[j].has(k)) { return true }
+    }
+  }
+
+  false
+}
+
+type ZeroError = Int where -100_000 <= it <= 100_000  // up to 10°, in the model's counts
+
+test "after good sightings, gotos point at the object even with the zero 10° out" (
+  truth: TrueMount,
+  date: u16,
+  four: [(Target, Side); 4],
+  more: List<(Target, Side)>,
+  zero_error: ZeroError,
+  object: Target,
+) with scenarios {
+  stars = distinct(four + more)
+  if not is_well_spread(truth, date, stars) { return }
+  var input = ""
+  for (target, side) in stars {
+    input += target.line(date, truth.sight(target, date, side).readings)
+  }
+
+  input += object.line(date)
+  turn = 360 * counts_per_degree
+  true_zero = truth.tilt_at_level * counts_per_degree
+  var command = "align --stars 12 --mount equatorial --counts {turn}"
+  command += " --tilt-zero {(true_zero + zero_error).floor_mod(turn)}"
+  if truth.reverses_pan { command += " --reverse-pan" }
+  if truth.reverses_tilt { command += " --reverse-tilt" }
+  scenarios.run(main.main, autostart: false, () => {
+    (lines, complaints) = last_report(run_command(command, input: input), stars.size, gotos: 1)
+    expect complaints.is_empty() and lines[2].ends_with(", fitted")
+    expect transcript.axis(lines[2], "Tilt zero:      ").miss(true_zero, turn).steps < 10
+    for goto in lines[5..] {
+      expect truth.miss(printed_counts(goto), object, date) < 0.001
+    }
+  })
+}
+
+type WholeTolerance = Int where 0 <= it <= 180
+
+test "however bad the sightings, the printed figures keep the rules" (
+  date: u16,
+  four: [(Target, (u32, u32)); 4],
+  more: List<(Target, (u32, u32))>,
+  highest_counts: (u32, u32),
+  tolerance: WholeTolerance,
+) with scenarios {
+  (pan_turn, tilt_turn) = (Int(highest_counts.0) + 1, Int(highest_counts.1) + 1)
+  stars = distinct(four + more).map(((target, (pan, tilt))) => {
+    (target, Readings { pan: pan % pan_turn, tilt: tilt % tilt_turn })
+  })
+
+  if stars.size < 3 { return }
+  input = stars.map(((target, readings)) => target.line(date, readings)).join("")
+    + stars.map(((target, _)) => target.line(date)).join("")
+  options = "--counts {pan_turn} --tilt-counts {tilt_turn} --tolerance {tolerance}"
+  scenarios.run(main.main, autostart: false, () => {
+    result = run_command("align --stars 12 --mount equatorial {options}", input: input)
+    (lines, complaints) = last_report(result, stars.size, gotos: stars.size)
+    if complaints.any(line => line.contains("no two of")) {
+      expect result.exit_code == 1 and result.stderr.count("a goto needs") == stars.size
+      return
+    }
+
+    zero = transcript.axis(lines[2], "Tilt zero:      ")
+    expect zero.is_nearest(tilt_turn) and zero.miss(0, tilt_turn).steps <= 100_000
+    expect lines[2].ends_with(", fitted") or zero == Figures { steps: 0, count: 0 }
+    for (name, turn) in [("pan", pan_turn), ("tilt", tilt_turn)] {
+      for goto in lines[5..] { expect transcript.axis(goto, name).is_nearest(turn) }
+      var worst = Figures { steps: 0, count: 0 }
+      for at, (_, readings) in stars {
+        reading = if name == "pan" { readings.pan } else { readings.tilt }
+        miss = transcript.axis(lines[5 + 2 * at], name).miss(reading, turn)
+        worst = Figures { steps: max(worst.steps, miss.steps), count: max(worst.count, miss.count) }
+      }
+
+      expect transcript.axis(lines[3], name) == worst
+    }
+
+    // A star's miss is how far its goto points from its readings.
+    misses = transcript.listed_steps(lines[1])
+    for at, (_, readings) in stars {
+      goto = lines[5 + 2 * at]
+      typed =
+        (F64(readings.pan) / F64(pan_turn) * 360.0, F64(readings.tilt) / F64(tilt_turn) * 360.0)
+      level = F64(zero.steps) / 10_000.0
+      apart = degrees_apart(
+        (
+          transcript.degrees(goto, "pan").to_radians(),
+          (transcript.degrees(goto, "tilt") - level).to_radians(),
+        ),
+        (typed.0.to_radians(), (typed.1 - level).to_radians()),
+      )
+      expect (F64(misses[at]) / 10_000.0 - apart).abs() < 0.0003  // Four figures are rounded.
+    }
+
+    largest = transcript.steps(lines[3], "on the sky")
+    expect misses.max() == largest
+    expect complaints.map(line => transcript.steps(line, "misses by"))
+      == if 2 * largest > tolerance * transcript.steps_per_degree { [largest] } else { [] }
+  })
 }

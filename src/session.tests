@@ -153,17 +153,27 @@ test "a correction keeps its partner, even one that's too close" {
 }
 
 // Castor and Pollux are too close together, and the other pairs are in the band.
-type KnownStar = vega | castor | pollux | sirius
+table KnownStar | title: Str {
+  vega          | "Vega"
+  castor        | "Castor"
+  pollux        | "Pollux"
+  sirius        | "Sirius"
+  altair        | "Altair"
+}
+
 type QuarterTurns = Int where 0 <= it < 4
 
 data Typed { star: KnownStar, pan: QuarterTurns, tilt: QuarterTurns, minutes: u8 }
 
-// Returns all that the user is told of the star, and then of a goto.
 fn Session.told_after(edit self, typed: Typed) -> Text {
   when = moment("2000-01-01T12:00:00Z") + Duration.from_seconds(60 * Int(typed.minutes))
-  star = "star {typed.star.name} {900 * typed.pan} {899 * typed.tilt} {when}"
+  @told_of("star {typed.star.name} {900 * typed.pan} {899 * typed.tilt} {when}")
+}
+
+// Returns all that the user is told of the line, and then of a goto.
+fn Session.told_of(edit self, first_line: Str) -> Text {
   var told = ""
-  for line in [star, "goto Deneb now"] {
+  for line in [first_line, "goto Deneb now"] {
     reply = @type_in(line) catch invalid { Reply { refusal: invalid.message } }
     told.add("{reply.text}|{reply.warning else ""}|{reply.refusal else ""}\n")
   }
@@ -182,6 +192,44 @@ test "a star is answered as if it and the last other star were all that had been
     }
 
     expect session.told_after(typed) == fresh.told_after(typed)
+  }
+}
+
+type Step = sight(Typed) | drop(KnownStar)
+type SmallLimit = Int where 2 <= it <= 4
+
+test "every line is answered as if only the stars that are still kept had been typed" (
+  limit: SmallLimit,
+  steps: List<Step>,
+) {
+  var session = start(limit: limit), remembered = List<Typed>()
+  for step in steps {
+    var told = "", preface = ""
+    match step {
+      :sight(typed) => {
+        told = session.told_after(typed)
+        remembered.retain(other => other.star != typed.star)
+        remembered.push(typed)
+        if remembered.size > limit { remembered.remove(0) }
+      }
+      :drop(star) => {
+        if not remembered.any(other => other.star == star) {
+          expect session.refusal("drop {star.name}").ends_with("isn't one of the kept stars")
+          continue
+        }
+
+        told = session.told_of("drop {star.name}")
+        remembered.retain(other => other.star != star)
+        preface = "Dropped {star.title}.\n"
+      }
+    }
+
+    var fresh = start(limit: 12), told_afresh = ""
+    for typed in remembered { told_afresh = fresh.told_after(typed) }
+
+    // A drop that leaves fewer than two stars has nothing more to say, like a blank line.
+    if step is :drop(_) and remembered.size < 2 { told_afresh = fresh.told_of("") }
+    expect told == preface + told_afresh
   }
 }
 

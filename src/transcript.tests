@@ -18,6 +18,11 @@ fn digits_before(text: Str, end: Str) -> Int {
 // Reads the angle that follows `label`, in steps.
 pub fn steps(line: Str, label: Str) -> Int { digits_before(after_label(line, "{label} "), "°") }
 
+// Reads the angles in "Capella 0.0045°, Deneb 0.0027°", in steps.
+pub fn listed_steps(line: Str) -> List<Int> {
+  line.split(',').map(part => digits_before(part.cut_last(' ').1 else panic("no angle"), "°"))
+}
+
 pub fn degrees(line: Str, label: Str) -> F64 { F64(steps(line, label)) / F64(steps_per_degree) }
 
 // Reads "pan 1.5000° (count 15)" or "pan 1.5000° (15 counts)".
