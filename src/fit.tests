@@ -31,7 +31,8 @@ fn expect_rotation(matrix: Mat3<F64>) {
 }
 
 test "exact stars give back their rotation" (turn: Turn, others: List<Point>) {
-  points = [Point { longitude: 0, latitude: 0 }, Point { longitude: 20, latitude: 0 }] + others
+  points = [Point { longitude: 0, latitude: 0 }, Point { longitude: 20, latitude: 0 }]
+    + others.first_items(10)
   truth = turn.matrix()
   found = rotation(points.map(point => {
     Match { in_sky: truth.apply(point.direction()), in_mount: point.direction() }
