@@ -42,7 +42,8 @@
   directions, as the sky stood at each sighting, and their readings' directions.
 - The tilt zero is fitted too if some three stars would be accepted in all three pairs, and two of
   those three have pan readings at least 60° apart, the short way round and with no rounding. It's
-  the best within 10° of `--tilt-zero`, and isn't rounded to a count.
+  the best within 10° of `--tilt-zero`, and isn't rounded to a count. Of two that fit equally well,
+  it's the one nearer `--tilt-zero`.
 - With three or more there's one warning, the first of these that applies: an encoder may count the
   wrong way, if the kept stars would get no warning with the pan encoder reversed; check
   `--tilt-zero`, if the fitted zero's distance from it rounds to 10.0000°; or else the star with the

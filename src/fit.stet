@@ -34,6 +34,12 @@ fn trial(stars: [Tiltable], correction: F64) -> Trial {
   Trial { correction, cost, is_falling: slope < 0.0 }
 }
 
+// Stars that are all equally near the pan axis fit just as well on its other side. The slight
+// penalty settles that tie in favor of the zero that the user gave.
+fn Trial.is_better_than(self, other: Trial) -> Bool {
+  @cost + 1e-12 * @correction.abs() < other.cost + 1e-12 * other.correction.abs()
+}
+
 const steps_each_way = 40
 
 // Returns the angle to add to every tilt, from -limit to limit, that lets a rotation fit best. Bad
@@ -44,13 +50,13 @@ pub fn tilt_correction(stars: [Tiltable], limit: F64) -> F64 {
     after = trial(stars, limit * (F64(step) / F64(steps_each_way)))
     if before.is_falling and not after.is_falling {
       bottom = bottom_of_dip(stars, before, after)
-      if bottom.cost < best.cost { best = bottom }
+      if bottom.is_better_than(best) { best = bottom }
     }
 
     before = after
   }
 
-  if before.cost < best.cost { before.correction } else { best.correction }
+  if before.is_better_than(best) { before.correction } else { best.correction }
 }
 
 // This follows the slope, since the cost is too flat at the bottom to find it accurately.

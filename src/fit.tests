@@ -91,6 +91,13 @@ test "if that's out of range they get the better end, which may be the further o
   expect correction_for(turn, 80, -0.2) == 0.1
 }
 
+test "of two corrections that fit equally well, the smaller is chosen" (turn: Turn) {
+  // Stars that are all 3° from the axis fit just as well 3° past it, with the pan half a turn off.
+  needed = each(0.0, -0.02, -0.04)
+  expect (correction_for(turn, 87, needed) - needed).abs() < 1e-9
+  expect (correction_for(turn, -87, -needed) + needed).abs() < 1e-9
+}
+
 fn cost_at(stars: [(Point, Point)], correction: F64) -> F64 {
   matches = stars.map(((a, b)) => tiltable(a.direction(), b, -correction).star)
   squared_chords(matches, rotation(matches))
