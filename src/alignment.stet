@@ -3,7 +3,6 @@ import math { pi }
 import vectors { vec3 }
 import extra/space { Mat3 }
 import ./degrees { Arc }
-import ./encoder { Miss }
 import ./fit { Match, Tiltable }
 import ./mount { Misses, Mount, Pose, Side }
 import ./pairing { Band, Sighting }
@@ -159,11 +158,6 @@ pub fn Alignment.error(self) -> PointingError {
 
   claim @star_misses().has(result.on_sky) and every miss in @star_misses() { miss <= result.on_sky }
 
-  no_miss = Miss { angle: 0, counts: 0 }
-  var on_axes = Misses { pan: no_miss, tilt: no_miss }
-  for star in @sightings {
-    on_axes = on_axes.worst(@mount.misses(@goto(star.position, star.time), star.readings))
-  }
-
-  PointingError { on_sky: @star_misses().max() else never, on_axes }
+  misses = @sightings.map(star => @mount.misses(@goto(star.position, star.time), star.readings))
+  PointingError { on_sky: @star_misses().max() else never, on_axes: Misses.worst_of(misses) }
 }

@@ -1,4 +1,4 @@
-import ./encoder { Encoder }
+import ./encoder { Encoder, Miss }
 import ./helpers { j2000, position }
 import ./model { Latitude, Longitude, Target, TrueMount, counts_per_degree }
 import ./mount { Axis, Readings }

@@ -32,6 +32,12 @@ pub fn Kept.find(self, position: Position) -> Int? {
   @stars.find_last_where(star => star.sighting.position.is_same_object(position))
 }
 
+pub proof fn Kept.finds_by_position(self, other: Kept, position: Position) {
+  require @stars.size == other.stars.size
+  require every at, star in @stars { star.sighting.position == other.stars[at].sighting.position }
+  claim if @find(position) returns one and other.find(position) returns two { one == two }
+}
+
 // Returns the star as it was kept, or none if it wasn't.
 pub fn Kept.remove(edit self, position: Position) -> Sighted? {
   spec before = old @stars

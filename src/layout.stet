@@ -15,6 +15,10 @@ spec fn setting(axis: Setting) -> Text { "{angle(axis.angle)} (count {axis.count
 
 pub spec fn pose(axes: Pose) -> Text { "pan {setting(axes.pan)}, tilt {setting(axes.tilt)}" }
 
+pub spec fn tilt_zero(zero: Setting, is_fitted: Bool) -> Text {
+  if is_fitted { "{setting(zero)}, fitted" } else { "{setting(zero)}, as given" }
+}
+
 spec fn miss(axis: Miss) -> Text {
   "{angle(axis.angle)} ({axis.counts.with_commas()} {if axis.counts == 1 { "count" } else { "counts" }})"
 }

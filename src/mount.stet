@@ -97,6 +97,17 @@ pub fn Mount.misses(self, pose: Pose, readings: Readings) -> Misses {
   }
 }
 
-pub fn Misses.worst(self, other: Misses) -> Misses {
-  Misses { pan: @pan.worst(other.pan), tilt: @tilt.worst(other.tilt) }
+pub fn Misses.worst_of(all: [Misses]) -> Misses {
+  require all.size > 0
+  claim every misses in all { misses.is_at_most(result) }
+  claim every limits: Misses {
+    if every misses in all { misses.is_at_most(limits) } { result.is_at_most(limits) }
+  }
+
+  var worst = all[0]
+  for misses in all {
+    worst = Misses { pan: worst.pan.worst(misses.pan), tilt: worst.tilt.worst(misses.tilt) }
+  }
+
+  worst
 }

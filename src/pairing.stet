@@ -108,6 +108,17 @@ fn are_pans_apart(mount: Mount, first: Sighting, second: Sighting) -> Bool {
 
 // At a single pan, a wrong tilt zero looks just like a mount that leans.
 fn is_wide_triangle(mount: Mount, band: Band, a: Sighting, b: Sighting, c: Sighting) -> Bool {
+  spec three = [a, b, c]
+  spec are_all_accepted = every j in 0..3 {
+    every i in 0..j { is_accepted(mount, band, three[i], three[j]) }
+  }
+
+  spec is_any_wide = any j in 0..3 {
+    any i in 0..j { are_pans_apart(mount, three[i], three[j]) }
+  }
+
+  claim result == (are_all_accepted and is_any_wide)
+
   (are_pans_apart(mount, a, b) or are_pans_apart(mount, a, c) or are_pans_apart(mount, b, c))
     and is_accepted(mount, band, a, b)
     and is_accepted(mount, band, a, c)
@@ -124,11 +135,9 @@ pub fn can_fit_tilt_zero(mount: Mount, band: Band, sightings: [Sighting]) -> Boo
     }
   }
 
-  for k in 0..sightings.size {
-    for j in 0..k {
-      for i in 0..j {
-        if is_wide_triangle(mount, band, sightings[i], sightings[j], sightings[k]) { return true }
-      }
+  for k, c in sightings {
+    for j, b in sightings[..k] {
+      if sightings[..j].any(a => is_wide_triangle(mount, band, a, b, c)) { return true }
     }
   }
 

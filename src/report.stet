@@ -81,24 +81,38 @@ pub fn listed(names: [Text]) -> Text {
   "{names[..last].join(", ")} and {names[last]}"
 }
 
-fn star_misses_text(names: [Text], misses: [Arc]) -> Text {
+fn named_misses(names: [Text], misses: [Arc]) -> List<Text> {
   require names.size == misses.size
+  claim result.size == names.size
+  claim every at, text in result { text == "{names[at]} {layout.angle(misses[at])}" }
 
-  List.filled_by(names.size, at => "{names[at]} {shown(misses[at])}").join(", ")
+  List.filled_by(names.size, at => "{names[at]} {shown(misses[at])}")
+}
+
+fn star_misses_text(names: [Text], alignment: Alignment) -> Text {
+  named_misses(names, alignment.star_misses()).join(", ")
+}
+
+fn tilt_zero_text(zero: Setting, is_fitted: Bool) -> Text {
+  claim result == layout.tilt_zero(zero, is_fitted)
+
+  "{setting_text(zero)}, {if is_fitted { "fitted" } else { "as given" }}"
 }
 
 pub fn aligned_on_many(names: [Text], alignment: Alignment, kind: MountKind) -> Text {
   require names.size == alignment.sightings.size
+  claim result
+    == "Aligned on {listed(names)}.\n"
+      + "  Star misses:     {star_misses_text(names, alignment)}\n"
+      + "  Tilt zero:       {layout.tilt_zero(alignment.mount.tilt_zero(), alignment.is_zero_fitted)}\n"
+      + "  Pointing error:  {layout.error(alignment.error())}\n"
+      + "  Pan axis:        {pan_axis_text(alignment.pan_axis(), kind)}\n"
 
-  source = if alignment.is_zero_fitted { "fitted" } else { "as given" }
-  """
-    Aligned on {listed(names)}.
-      Star misses:     {star_misses_text(names, alignment.star_misses())}
-      Tilt zero:       {setting_text(alignment.mount.tilt_zero())}, {source}
-      Pointing error:  {error_text(alignment.error())}
-      Pan axis:        {pan_axis_text(alignment.pan_axis(), kind)}
-
-    """
+  "Aligned on {listed(names)}.\n"
+    + "  Star misses:     {star_misses_text(names, alignment)}\n"
+    + "  Tilt zero:       {tilt_zero_text(alignment.mount.tilt_zero(), alignment.is_zero_fitted)}\n"
+    + "  Pointing error:  {error_text(alignment.error())}\n"
+    + "  Pan axis:        {pan_axis_text(alignment.pan_axis(), kind)}\n"
 }
 
 pub fn goto(alignment: Alignment, object: Object, when: Moment, kind: MountKind) -> Text {

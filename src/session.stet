@@ -194,6 +194,62 @@ pub fn Session.forgets_what_is_corrected(
   _ = one.sight(Sighted { label, sighting: typed.0 })
   _ = other.sight(Sighted { label, sighting: typed.1 })
   corrected = Sighted { label, sighting: correction }
+  spec latest = one.kept.stars.size - 1
+  prove one.differs_only_in(other, latest)
+  spec before = (one.kept, other.kept)
   replies = (one.sight(corrected), other.sight(corrected))
+  prove before.0.find(correction.position) == latest
+  prove before.1.find(correction.position) == latest
+  prove identical(one.kept, other.kept)
+  proof_only(replies.0 == replies.1 and identical(one, other))
+}
+
+// Whether the sessions are the same, except for the readings and the time of one kept star.
+spec fn Session.differs_only_in(self, other: Session, at: Int) -> Bool {
+  identical(@setup, other.setup)
+    and @kept.limit == other.kept.limit
+    and 0 <= at < @kept.stars.size == other.kept.stars.size
+    and @kept.stars[at].label == other.kept.stars[at].label
+    and @kept.stars[at].sighting.position == other.kept.stars[at].sighting.position
+    and every i in 0..@kept.stars.size { i == at or @kept.stars[i] == other.kept.stars[i] }
+}
+
+// These two are only for their claims as well. They say the same of any kept star, once it's
+// dropped, replaced or pushed out.
+pub fn Session.forgets_what_is_dropped(
+  self,
+  twin: Session,
+  at: Int,
+  object: Object,
+) -> ProofOnly<Bool> {
+  proved require @differs_only_in(twin, at), @kept.find(object.position) == at
+  claim succeeds and result
+
+  var one = self, other = twin
+  replies = (one.drop(object), other.drop(object))
+  proof_only(replies.0 == replies.1 and identical(one, other))
+}
+
+pub fn Session.forgets_what_makes_way(
+  self,
+  twin: Session,
+  at: Int,
+  star: Sighted,
+) -> ProofOnly<Bool> {
+  proved require @differs_only_in(twin, at)
+  proved require if @kept.find(star.sighting.position) is some(replaced) {
+    at == replaced
+  } else {
+    at == 0 and @kept.stars.size == @kept.limit
+  }
+
+  claim result
+
+  var one = self, other = twin
+  replies = (one.sight(star), other.sight(star))
+  prove identical(one.kept, other.kept) by {
+    @kept.finds_by_position(twin.kept, star.sighting.position)
+  }
+
   proof_only(replies.0 == replies.1 and identical(one, other))
 }
