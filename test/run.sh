@@ -43,6 +43,21 @@ goto Dubhe 2027-01-07T20:25:00Z' | head -n 100000
 [ "$(grep -c '^Aligned on Sirius and Mirfak' out)" = 50000 ]
 [ "$(grep -c '^  or flipped: .*(count 9785), tilt 34.9379' out)" = 50000 ]
 
+# So is a long night on twelve stars, each of which pushes one out. The mount is a perfect
+# equatorial one, except that its tilt zero is at count 30.
+awk 'BEGIN {
+  for (i = 0; i < 5000; i++) {
+    ra = i * 77 % 360; dec = i * 13 % 80
+    print "star " ra "d " dec "d " (360 - ra) % 360 * 10, dec * 10 + 30, "2000-01-01T12:00:00Z"
+  }
+  print "goto 3h -20d 2000-01-01T12:00:00Z"
+}' > twelve
+"$PROGRAM" align --counts 3600 --stars 12 twelve > out 2> err
+[ "$(grep -c '^  Tilt zero:       3.0000° (count 30), fitted$' out)" = 4998 ]
+[ "$(grep '^  Star misses:' out | tail -n 1 | grep -o ' 0.0000°' | wc -l)" -eq 12 ]
+tail -n 1 out | grep -q 'pan 315.0000° (count 3150), tilt 343.0000° (count 3430)'
+[ "$(grep -c -v '^twostar: line 2: warning' err)" = 0 ]
+
 # Output that's lost has its own exit code.
 if [ -e /dev/full ]; then
   code=0
