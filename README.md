@@ -1,7 +1,8 @@
 # twostar
 
-Aligns an altazimuth or equatorial telescope mount on two stars, and then prints the axis angles and
-encoder counts that point it at any object. It needs neither your location nor where north is.
+Aligns an altazimuth or equatorial telescope mount on two or more stars, and then prints the axis
+angles and encoder counts that point it at any object. It needs neither your location nor where
+north is.
 
 Build it with `stet release -o out/twostar`.
 
@@ -26,7 +27,8 @@ prints
     Betelgeuse at 2027-01-07T19:10:00Z: pan 74.5123° (count 2070), tilt 27.2575° (count 757)
     05h 35m 17.3s -05d 23m 28s at 2027-01-07T21:00:00Z: pan 114.3904° (count 3178), tilt 30.0591° (count 835)
 
-The lines are `star OBJECT PAN TILT TIME` and `goto OBJECT TIME`, and `#` starts a comment.
+The lines are `star OBJECT PAN TILT TIME`, `goto OBJECT TIME` and `drop OBJECT`. `#` starts a
+comment.
 - **OBJECT** is a name that `out/twostar stars` lists, or a J2000 right ascension and declination,
   such as `05h 35m 17.3s -05d 23m 28s`, `5h35.3m -5°23'` or `83.82d -5.39d`.
 - **PAN** is the azimuth or hour angle encoder's reading. Its zero may be anywhere, and it counts up
@@ -40,12 +42,13 @@ The *expected* separation is the catalog's, allowing for the sky's turn between 
 pair is refused unless both are from 20° to 160°. There's a warning if the measured one is more than
 0.5° from the expected one. `out/twostar align --help` has the options for those and for the mount.
 
-**To correct the latest star,** centre it again and type a new line for it, as often as you like.
-That replaces the sighting, and pairs with the same star as before, even if that pair was refused.
-Its name or its coordinates will do, so long as the catalog separation rounds to 0.0000°. A line for
-any other star, including the earlier one of the pair, is a new sighting and pairs with the latest.
+The latest two sightings are kept, even if they were refused, and a third pushes the oldest out.
+**To correct a kept star,** centre it again and type a new line for it, as often as you like. That
+replaces its sighting, and makes it the latest. **To forget one,** type `drop OBJECT`. For either,
+its name or its coordinates will do, so long as the catalog separation rounds to 0.0000°. The stars
+that are then kept are judged and reported afresh, and fewer than two leave no alignment.
 
-A goto uses the side of the mount on which you sighted the nearer alignment star. An equatorial
+A goto uses the side of the mount on which you sighted the nearest kept star. An equatorial
 mount is always given the other side too, on an "or flipped" line. So is an altazimuth mount if that
 star was sighted past the zenith, so that there's always a pose on this side of it:
 
@@ -55,48 +58,104 @@ star was sighted past the zenith, so that there's always a pose on this side of 
 Both lines point the same way, and only the first is ever marked "below the horizon". If the zenith
 falls between two of your encoder's counts, the nearest count can be up to half a count past it.
 
-The *pointing error* is the most by which a goto to either star misses its readings. Other objects
+The *pointing error* is the most by which a goto to any kept star misses its readings. Other objects
 can be further off: refraction, flexure, axes that aren't square and the stars' own motion aren't
 modeled.
 
 **Try a third star before you trust a new setup.** An encoder that counts the wrong way fits two
 stars just as well, with no warning, but other gotos are then wrong. So go to a star that's well off
-the line through the first two.
+the line through the first two, or align on one too, with `--stars 3`.
 
 The "Pan axis" line often shows that mistake too. It should be near where you are, or with
 `--mount equatorial`, near the *north* pole, even if you're south of the equator. But it can look
 right regardless if the two stars line up with the pan axis, as Polaris and any other star do on an
 equatorial mount, or if both have a tilt of almost 0.
 
-It exits with 0 if it aligned and answered every line, even with a warning or a correction. It exits
-with 1 if a line or a pair was refused (even if you then corrected it) or there was no pair, 2 for a
-bad option or unreadable input, and 3 if an answer, a warning or a refusal couldn't be written.
+It exits with 0 if it answered every line and ended up aligned, even with a warning, a correction or
+a drop. It exits with 1 if a line or the stars were refused (even if you then corrected them) or
+fewer than two were left, 2 for a bad option or unreadable input, and 3 if an answer, a warning or a
+refusal couldn't be written.
+
+## Aligning on more stars
+`--stars N` keeps the latest N sightings, from 2 to 12. More stars can show up a slip or a wrong-way
+encoder, and can find the tilt zero. Here the tube was levelled 3° out, and Castor is a slip:
+
+    out/twostar align --counts 10000 --stars 5 <<END
+    star Capella 3442 1713 2027-01-07T19:00:00Z
+    star Deneb 9475 1135 2027-01-07T19:04:30Z
+    star Rigel 4857 603 2027-01-07T19:06:00Z
+    star Castor 3334 806 2027-01-07T19:09:00Z
+    drop Castor
+    goto Betelgeuse 2027-01-07T19:10:00Z
+    END
+
+The first two stars get the separation warning, since a pair always uses `--tilt-zero` as it's given.
+The fourth gets a warning that names Castor, and the output ends with
+
+    Dropped Castor.
+    Aligned on Capella, Deneb and Rigel.
+      Star misses:     Capella 0.0045°, Deneb 0.0027°, Rigel 0.0043°
+      Tilt zero:       2.9916° (count 83), fitted
+      Pointing error:  pan 0.0038° (0 counts), tilt 0.0041° (0 counts), on the sky 0.0045°
+      Pan axis:        vertical at 51.4971° north, 0.1251° west
+    Betelgeuse at 2027-01-07T19:10:00Z: pan 157.5078° (count 4375), tilt 30.2506° (count 840)
+
+Three or more stars are accepted if any pair of them would be, and they all count equally in a
+least-squares fit. The report lists them oldest first, with how far each misses on the sky.
+
+The tilt zero is *fitted* if some three of the stars would be accepted in all three pairs, and two of
+those have pan readings at least 60° apart. It's the best within 10° of `--tilt-zero`, and is used
+for gotos and for what's past the zenith. Otherwise it's *as given*.
+
+If a miss is over half the tolerance, there's one warning, which is the first of these that applies:
+1. An encoder may count the wrong way, as the stars fit with one reversed. It could be either, so
+   try `--reverse-pan` or `--reverse-tilt`, and see which puts the "Pan axis" line where it should
+   be.
+2. Check `--tilt-zero`, as the fitted zero is a full 10° from it.
+3. The star that misses most is named. Sight it again, or drop it.
+
+The limits are:
+- **The star that's named may not be the bad one, especially among three.** The fit spreads a slip
+  over all the stars and the tilt zero, and may even hide it. Another star, well away from the rest,
+  makes it clearer.
+- **Stars in a line can still hide a wrong-way encoder,** however many there are.
+- Stars that are all the same distance from the pan axis, and within 10° of it, may fit two zeros
+  equally well. The one nearer `--tilt-zero` is used. The default band rules this out.
 
 ## What's proved, and what's tested
 Proved, for every input:
-- A goto's count, flipped or not, is from 0 to the counts per revolution minus one, and no other
-  count is nearer its angle in degrees, going around the circle.
+- The count of a goto, flipped or not, or of the tilt zero is from 0 to the counts per revolution
+  minus one, and no other count is nearer its angle in degrees, going around the circle.
 - No text is read as an angle if it has sixty or more minutes or seconds, whatever its form.
 - An angle of at most a turn, with minutes and seconds under sixty, is read as its value, to six
   places. That holds with or without a sign, spaces, the later fields or a fraction in the last one.
 - A sexagesimal angle that's printed reads back as the same angle.
 - A reading is accepted just when its encoder can show it, and is the count that was typed.
-- A star pairs with the one before it, unless their catalog separation is 0.0000°. Then it replaces
-  that one, and pairs with the same star as that did, if there was one.
-- A correction gets the same reply, and leaves the same stars and alignment for later lines, whatever
-  the readings and the time in the line that it replaced.
-- A pair, corrected or not, is accepted just when its catalog and expected separations are in the
-  band, and its readings aren't the same direction or opposite ones. A refused pair leaves no
-  alignment to use, and a goto, a comment or a line that can't be read changes nothing.
-- An accepted pair gets a warning just when its measured separation is off by more than the tolerance.
-- A goto to either alignment star, at the time of its sighting, is within the pan and tilt errors of
-  its readings, in degrees and in counts. No smaller figures would cover both gotos, so the errors
-  are exactly the larger misses. That the misses are small is only tested.
-- A goto is worked out for the side on which the nearer alignment star was sighted, and "or flipped"
-  for the other. An altazimuth goto has that second line just when the first is for the far side, so
-  one for the near side is always printed. Where the poses then point is only tested.
-- The goto, "or flipped", "Separation" and "Pointing error" lines, and the warning, hold exactly
-  those figures, each in its place.
+- A star replaces the latest kept one whose catalog separation from it is 0.0000°. If there's none
+  and no room, it pushes out the oldest. A drop removes just that same star, and prints its kept
+  name before the verdict on the rest, or else is refused and changes nothing.
+- The alignment always comes from the stars that are kept now. A line that drops, replaces or pushes
+  out a sighting gets the same reply, and leaves the same stars and alignment for later lines,
+  whatever that sighting's readings and time were.
+- A pair is accepted just when its catalog and expected separations are in the band, and its readings
+  aren't the same direction or opposite ones. More stars are accepted just when some pair of them
+  would be. Refused stars leave no alignment to use, and a goto, a comment or a line that can't be
+  read changes nothing.
+- The tilt zero is fitted just when some three stars are accepted in all three pairs, and two of them
+  have pans at least 60° apart. Otherwise it's as given. The fitted value is only tested.
+- An accepted pair gets a warning just when its measured separation is off by more than the
+  tolerance. More stars get one just when a miss is over half the tolerance. The three warnings are
+  tried in the order above, and the star that's blamed has the largest miss, and is the oldest on a
+  tie. Telling whether the first two apply is only tested.
+- A goto to any kept star, at the time of its sighting, is within the pan and tilt errors of its
+  readings, in degrees and in counts. No smaller figures would cover all those gotos, and the error
+  on the sky is the largest of the stars' misses. That the misses are small is only tested.
+- A goto is worked out for the side on which the nearest kept star was sighted, the oldest on a tie,
+  and "or flipped" for the other. An altazimuth goto has that second line just when the first is for
+  the far side, so one for the near side is always printed. Where the poses then point is only
+  tested.
+- The goto, "or flipped", "Separation", "Tilt zero" and "Pointing error" lines, and a pair's warning,
+  hold exactly those figures, each in its place.
 - Every answer, warning and refusal is written in full, or else the session ends in failure.
 
 Those proofs begin once a line has been split into its object, readings and time. They take the
@@ -107,14 +166,18 @@ Only tested:
   textbook examples. On simulated mounts that stand any way at all, the printed gotos after exact
   sightings, flipped or not, land within 0.001° of an independent model's. The "Pan axis" line and
   "below the horizon" are compared with that model too.
+- The fit to three or more stars. However bad the sightings, no other rotation or tilt zero that the
+  tests try fits better. After exact ones, with `--tilt-zero` up to 10° out, the fitted zero and the
+  printed gotos are within 0.001° of the model's.
 - Which side of the zenith a reading is on, and that the near side's pose isn't past it. The poses
   of an altazimuth goto are checked against the same model.
-- The size of the errors. The one on the sky is half the separation's mismatch, and the tilt error
-  is no more than that, apart from rounding. The pan error is no more than that miss can cause at
-  the star's distance from the pan axis, which is up to 180° for a star that's right beside it.
+- The size of a pair's errors. The one on the sky is half the separation's mismatch, and the tilt
+  error is no more than that, apart from rounding. The pan error is no more than that miss can cause
+  at the star's distance from the pan axis, which is up to 180° for a star that's right beside it.
 - Taking the input a line at a time, splitting a line, turning °, ' and " into letters, and reading
   names, times and options.
-- The printed names and times, the wording of refusals, and the exit codes.
+- The printed names and times, the "Star misses" line, the wording of refusals and of the warnings
+  for three or more stars, and the exit codes.
 - The stars' coordinates. All fifty match second entries to the last digit, and their galactic
   coordinates to 0.01°. Those figures were written from memory too, so they catch a slip, but
   aren't a check against a published catalog.
