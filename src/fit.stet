@@ -34,40 +34,60 @@ fn trial(stars: [Tiltable], correction: F64) -> Trial {
   Trial { correction, cost, is_falling: slope < 0.0 }
 }
 
-// Stars that are all equally near the pan axis fit just as well on its other side. The slight
-// penalty settles that tie in favor of the zero that the user gave.
-fn Trial.is_better_than(self, other: Trial) -> Bool {
-  @cost + 1e-12 * @correction.abs() < other.cost + 1e-12 * other.correction.abs()
+data Span { low: Trial, high: Trial }
+
+fn Span.width(self) -> F64 { @high.correction - @low.correction }
+
+fn Span.halves(self, stars: [Tiltable]) -> List<Span> {
+  middle = trial(stars, (@low.correction + @high.correction) / 2.0)
+  [Span { low: @low, high: middle }, Span { low: middle, high: @high }]
 }
 
-const steps_each_way = 40
+fn Span.better_end(self) -> Trial {
+  if @high.cost < @low.cost { @high } else { @low }
+}
 
-// Returns the angle to add to every tilt, from -limit to limit, that lets a rotation fit best. Bad
-// sightings can give the cost more than one dip, so this looks along the whole range.
+// No correction in the span costs less than this, since the cost's second derivative is at most 2
+// for each star.
+fn Span.floor(self, stars: [Tiltable]) -> F64 {
+  @better_end().cost - F64(stars.size) * @width() * @width() / 4.0
+}
+
+// This is for a narrow span. It follows the slope, since the cost is too flat at the bottom of a
+// dip to find that accurately.
+fn Span.best(self, stars: [Tiltable]) -> Trial {
+  if not @low.is_falling or @high.is_falling { return @better_end() }
+  var dip = self
+  while dip.width() > 1e-15 {
+    middle = trial(stars, (dip.low.correction + dip.high.correction) / 2.0)
+    if middle.is_falling { dip.low = middle } else { dip.high = middle }
+  }
+
+  dip.high
+}
+
+// This many take 20° down to about the last place that's printed.
+const halvings = 17
+
+// Costs that differ by less than this may differ only by rounding.
+const rounding = 1e-12
+
+// Returns the angle to add to every tilt, from -limit to limit, that lets a rotation fit best. The
+// cost can have more than one dip, so this keeps every span that might hold the lowest.
 pub fn tilt_correction(stars: [Tiltable], limit: F64) -> F64 {
-  var before = trial(stars, -limit), best = before
-  for step in 1 - steps_each_way..=steps_each_way {
-    after = trial(stars, limit * (F64(step) / F64(steps_each_way)))
-    if before.is_falling and not after.is_falling {
-      bottom = bottom_of_dip(stars, before, after)
-      if bottom.is_better_than(best) { best = bottom }
-    }
-
-    before = after
+  var spans: List<Span> = [Span { low: trial(stars, -limit), high: trial(stars, limit) }]
+  for _ in 0..halvings {
+    spans = spans.flat_map(span => span.halves(stars))
+    least = spans.map(span => span.better_end().cost).min() else panic("the best span is kept")
+    spans.retain(span => span.floor(stars) <= least + rounding)
   }
 
-  if before.is_better_than(best) { before.correction } else { best.correction }
-}
-
-// This follows the slope, since the cost is too flat at the bottom to find it accurately.
-fn bottom_of_dip(stars: [Tiltable], falling: Trial, rising: Trial) -> Trial {
-  var low = falling, high = rising
-  while high.correction - low.correction > 1e-15 {
-    middle = trial(stars, (low.correction + high.correction) / 2.0)
-    if middle.is_falling { low = middle } else { high = middle }
-  }
-
-  high
+  // Stars that are all equally near the pan axis fit just as well on its other side. The slight
+  // penalty settles that tie in favor of the zero that the user gave.
+  trials = spans.map(span => span.best(stars))
+  best = trials.min_by(each => each.cost + rounding * each.correction.abs())
+    else panic("the best span is kept")
+  best.correction
 }
 
 // Returns the rotation from the mount to the sky that has the least sum of squared chords. It's

@@ -103,11 +103,7 @@ fn cost_at(stars: [(Point, Point)], correction: F64) -> F64 {
   squared_chords(matches, rotation(matches))
 }
 
-test "however bad the stars, no other correction in the range fits better" (
-  three: [(Point, Point); 3],
-  more: List<(Point, Point)>,
-) {
-  stars = three + more.first_items(9)
+fn expect_best_correction(stars: [(Point, Point)]) {
   limit = 10.0.to_radians()
   found = tilt_correction(stars.map(((a, b)) => tiltable(a.direction(), b)), limit)
   expect found.abs() <= limit
@@ -115,4 +111,17 @@ test "however bad the stars, no other correction in the range fits better" (
   for step in -97..=97 {
     expect least <= cost_at(stars, limit * F64(step) / 97.0) + 1e-11
   }
+}
+
+test "however bad the stars, no other correction in the range fits better" (
+  three: [(Point, Point); 3],
+  more: List<(Point, Point)>,
+) {
+  expect_best_correction(three + more.first_items(9))
+}
+
+test "a narrow dip is found, right beside where the tube reaches the pan axis" {
+  expect_best_correction([(96, 0), (95, 0), (94, 41), (90, 1)].map(((in_sky, pan)) => {
+    (Point { longitude: in_sky, latitude: 80 }, Point { longitude: pan, latitude: 80 })
+  }))
 }
