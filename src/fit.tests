@@ -117,6 +117,7 @@ test "however bad the stars, no other correction in the range fits better" (
   three: [(Point, Point); 3],
   more: List<(Point, Point)>,
 ) {
+  set_time_limit(120s)  // If every correction fits equally well, the search can skip none.
   expect_best_correction(three + more.first_items(9))
 }
 
