@@ -1,9 +1,9 @@
 # Notes
 
 ## Open questions
-- Should a session exit with 0 if it was aligned, but its last `drop` leaves fewer than two stars?
-  A drop is "no mistake", but input that ends with no alignment has always exited with 1, so it
-  still does.
+- Should a time of day go by the full time of a star that has since been dropped, replaced or pushed
+  out? It may be the most recent that was typed, but rule 7 says that no goto depends on it. So it's
+  forgotten with its sighting, and the goto goes by the most recent that's left, or is refused.
 
 ## Rules that must always hold
 1. A count that I'm told to drive to is one that my encoder can show, and it's the count nearest
@@ -22,6 +22,9 @@
 8. Every altazimuth goto gives me a pose that isn't past the zenith, and where it gives two, they
    point the same way. That's before rounding, since rule 1 still chooses the counts: if the zenith
    falls between two counts, the nearest may be up to half a count past it.
+9. A goto with a time of day prints exactly what it would with that moment written in full.
+10. The moment that it's answered for shows the time of day that I typed, at the offset that it goes
+    by.
 
 ## Other rules
 - The latest `--stars` sightings are kept, accepted or not: from 2 to 12, and 2 by default. One more
@@ -35,7 +38,16 @@
 - Two objects are the same if their catalog separation rounds to 0.0000°, however each was typed. If
   a line's object is the same as two kept stars, it replaces or drops only the later one.
 - A correction or a drop is no mistake, so it doesn't change the exit code. A refusal, of the stars
-  that it leaves or of an earlier line, still makes that 1.
+  that it leaves or of an earlier line, still makes that 1. So does input whose last drop leaves no
+  alignment.
+- A full time has a date and an offset, and may leave out its seconds. It's read to the microsecond.
+- A goto's time may be `HH:MM` or `HH:MM:SS`, from 00:00 to 23:59:59, with two digits in each field
+  and no fraction or offset. A `star` line's may not, and its refusal asks for a "full time".
+- A time of day goes by the most recently typed full time, of a star that's still kept, accepted or
+  not, or of a goto that was answered. That goto still counts once its alignment is gone. With no
+  such time, the refusal asks for a "full time", whatever else is wrong with the goto.
+- It has that full time's offset, and is from 6 hours before it to under 18 hours after it. If that's
+  outside the years 0 to 9999 in UTC, it's refused, as it would be in full.
 - Three or more stars are accepted if some pair of them would be, with the given `--tilt-zero`. If
   not, the refusal gives the reason for the latest two.
 - All the kept stars count equally. The fit has the least sum of squared chords between their
