@@ -3,11 +3,11 @@
 //     star OBJECT PAN TILT TIME
 //     goto OBJECT TIME
 //     drop OBJECT
-import time
 import ./mount { Axis, Mount, Readings }
 import ./sexagesimal
 import ./sky { Position }
 import ./stars
+import ./times
 
 // `label` is the star's name, or else the coordinates as they were understood.
 pub data Object { label: Text, position: Position }
@@ -64,7 +64,7 @@ pub fn parse(line: [u8], mount: Mount, now: Moment) -> Request? {
 
 fn parse_time(word: Str, now: Moment) -> Moment {
   if word == "now" { return now }
-  time.parse(word) else fail Invalid {
+  times.parse_full(word)?.moment else fail Invalid {
     message: "the line has to end with now, or a time such as 2027-01-07T21:30:00+01:00",
   }
 }

@@ -58,6 +58,11 @@ test "a time needs its date and its offset" {
     .starts_with("the line has to end with now")
 }
 
+test "either kind of line may leave out a full time's seconds" {
+  expect understood("star Vega 1 2 2027-01-07T21:01+01:00") == "Vega|1|2|60s"
+  expect understood("goto Vega 2027-01-07T20:01Z") == "Vega|60s"
+}
+
 test "other mistakes say what's wrong" {
   expect understood("slew Vega now")
     == "expected star OBJECT PAN TILT TIME, or goto OBJECT TIME, or drop OBJECT"
