@@ -1,5 +1,5 @@
 // The times that the user types.
-import time { Offset, Timestamp }
+import time { Offset, TimeOfDay, Timestamp }
 
 // A time that was typed with its date and its offset from UTC.
 pub data FullTime { moment: Moment, offset: Offset }
@@ -19,4 +19,18 @@ pub fn parse_full(word: Str) -> FullTime? {
 fn parse_with_seconds(word: Str) -> FullTime? {
   (stamp, offset) = Timestamp.parse_zoned(word) catch _ { return none }
   FullTime { moment: stamp.moment(), offset }
+}
+
+// Reads HH:MM or HH:MM:SS. The sizes rule out a fraction.
+pub fn parse_time_of_day(word: Str) -> TimeOfDay? {
+  if word.size is 5 | 8 { TimeOfDay.parse(word) } else { none }
+}
+
+// Returns the moment, from 6 hours before this one to under 18 hours after it, when a clock at this
+// offset shows `typed`. Returns none if that's outside the years that a full time can have.
+pub fn FullTime.moment_showing(self, typed: TimeOfDay) -> Moment? {
+  earliest = @moment - 6h
+  in_1970 = Moment.from_ms(typed.ms_since_midnight()) - @offset * 1m
+  found = in_1970 + (earliest - in_1970).round_up(24h)
+  if time.min_millis <= found.ms() <= time.max_millis { found } else { none }
 }
