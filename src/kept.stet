@@ -1,10 +1,13 @@
 // The sightings that a session still remembers.
 import ./pairing { Sighting }
 import ./sky { Position }
+import ./times { FullTime }
 
 pub type StarLimit = Int where 2 <= it <= 12, "has to be from 2 to 12"
 
-pub data Sighted { label: Text, sighting: Sighting }
+// `full_time` is what a time of day may go by. It's kept here so that it's forgotten with the
+// sighting. It's none if the star was sighted "now", or if a goto has given a full time since.
+pub data Sighted { label: Text, sighting: Sighting, full_time: FullTime? = none }
 
 pub type Kept {
   pub readonly limit: StarLimit,
@@ -63,4 +66,12 @@ pub fn Kept.add(edit self, star: Sighted) {
   _ = @remove(star.sighting.position)
   if @stars.size == @limit { @stars.remove(0) }
   @stars.push(star)
+}
+
+pub fn Kept.latest_full_time(self) -> FullTime? {
+  @stars.last_where(star => star.full_time is not none)?.full_time
+}
+
+pub fn Kept.clear_full_times(edit self) {
+  for edit star in @stars { star.full_time = none }
 }

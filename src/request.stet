@@ -7,18 +7,19 @@ import ./mount { Axis, Mount, Readings }
 import ./sexagesimal
 import ./sky { Position }
 import ./stars
-import ./times
+import ./times { FullTime, Time }
 
 // `label` is the star's name, or else the coordinates as they were understood.
 pub data Object { label: Text, position: Position }
 
-pub type Request = star(Object, Readings, Moment) | goto(Object, Moment) | drop(Object)
+pub type Request = star(Object, Readings, Time) | goto(Object, Time) | drop(Object)
 
 pub data Invalid { message: Text }
 
 const star_form = "star OBJECT PAN TILT TIME"
 const goto_form = "goto OBJECT TIME"
 const drop_form = "drop OBJECT"
+const a_full_time = "a full time such as 2027-01-07T21:30+01:00"
 
 // What coordinates have in place of plain letters, when they're pasted from a catalog.
 const symbols: [(Str, Str); 6] = [
@@ -30,8 +31,8 @@ const symbols: [(Str, Str); 6] = [
   ("−", "-"),
 ]
 
-// Returns none for a line that's blank or only a comment.
-pub fn parse(line: [u8], mount: Mount, now: Moment) -> Request? {
+// Returns none for a line that's blank or only a comment. A time of day goes by `latest`.
+pub fn parse(line: [u8], mount: Mount, now: Moment, latest: FullTime?) -> Request? {
   // Each reading is checked against its own axis's encoder.
   claim if succeeds and result is some(:star(_, readings, _)) {
     mount.pan.encoder.can_show(readings.pan) and mount.tilt.encoder.can_show(readings.tilt)
@@ -45,13 +46,14 @@ pub fn parse(line: [u8], mount: Mount, now: Moment) -> Request? {
     "star" => {
       if words.size < 5 { fail Invalid { message: "expected {star_form}" } }
       when = parse_time(words[last], now)
+        else fail Invalid { message: "the line has to end with now, or {a_full_time}" }
       pan = parse_reading(words[last - 2], "pan", mount.pan)
       tilt = parse_reading(words[last - 1], "tilt", mount.tilt)
       :star(parse_object(words[1..last - 2]), Readings { pan, tilt }, when)
     }
     "goto" => {
       if words.size < 3 { fail Invalid { message: "expected {goto_form}" } }
-      when = parse_time(words[last], now)
+      when = parse_goto_time(words[last], now, latest)
       :goto(parse_object(words[1..last]), when)
     }
     "drop" => {
@@ -62,11 +64,23 @@ pub fn parse(line: [u8], mount: Mount, now: Moment) -> Request? {
   }
 }
 
-fn parse_time(word: Str, now: Moment) -> Moment {
-  if word == "now" { return now }
-  times.parse_full(word)?.moment else fail Invalid {
-    message: "the line has to end with now, or a time such as 2027-01-07T21:30:00+01:00",
+fn parse_time(word: Str, now: Moment) -> Time? {
+  if word == "now" { :short(now) } else { :full(try times.parse_full(word)) }
+}
+
+fn parse_goto_time(word: Str, now: Moment, latest: FullTime?) -> Time {
+  if parse_time(word, now) is some(when) { return when }
+  typed = times.parse_time_of_day(word) else fail Invalid {
+    message: "the line has to end with now, a time of day such as 21:30, or {a_full_time}",
   }
+
+  full = latest else fail Invalid {
+    message: "{word} has no kept star's or earlier goto's date to go by, so give {a_full_time}",
+  }
+
+  moment = full.moment_showing(typed)
+    else fail Invalid { message: "{word} would be outside the years 0 to 9999" }
+  :short(moment)
 }
 
 fn parse_reading(word: Str, name: Str, axis: Axis) -> Int {

@@ -9,11 +9,12 @@ const uneven = Mount {
 fn now() -> Moment { moment("2027-01-07T20:00:00Z") }
 
 // Describes the request, or gives the message that refuses it.
-fn understood(line: [u8]) -> Text {
-  request = parse(line, uneven, now()) catch invalid { return invalid.message }
+fn understood(line: [u8], latest: FullTime? = none) -> Text {
+  request = parse(line, uneven, now(), latest) catch invalid { return invalid.message }
   match request else return "nothing" {
-    :star(object, readings, when) => "{object.label}|{readings.pan}|{readings.tilt}|{when - now()}"
-    :goto(object, when) => "{object.label}|{when - now()}"
+    :star(object, readings, when) =>
+      "{object.label}|{readings.pan}|{readings.tilt}|{when.moment() - now()}"
+    :goto(object, when) => "{object.label}|{when.moment() - now()}"
     :drop(object) => "drop {object.label}"
   }
 }
@@ -27,9 +28,9 @@ test "a star is given by name or by coordinates" {
 test "coordinates may be written in several ways" {
   written =
     each("5h 30m -5d 15m", "5.5h, -5.25d", "05h 30m 00s −05° 15′ 00\u{2033}", "5h30m -5°15'0\"")
-  expect parse("goto {written} now", uneven, now()) == :goto(
+  expect parse("goto {written} now", uneven, now(), none) == :goto(
     Object { label: "05h 30m 00s -05d 15m 00s", position: position("5.5h", "-5.25d") },
-    now(),
+    :short(now()),
   )
   expect understood("goto 82.5d 5d now") == "+82d 30m 00s +05d 00m 00s|0s"
 }
@@ -53,9 +54,23 @@ test "a reading has to be one that its encoder can show" {
     == "the tilt reading is 4096, and has to be a count from 0 to 4095"
 }
 
-test "a time needs its date and its offset" {
-  expect understood(each("goto Vega 21:00", "goto Vega 2027-01-07T21:00:00", "goto 5h 5d"))
-    .starts_with("the line has to end with now")
+test "a time needs its date and its offset, or neither" {
+  line = each("goto Vega 21:00Z", "goto Vega 2027-01-07T21:00:00", "goto 5h 5d")
+  expect understood(line, each(none, times.parse_full("2027-01-07T20:00Z")))
+    == "the line has to end with now, a time of day such as 21:30, "
+      + "or a full time such as 2027-01-07T21:30+01:00"
+}
+
+test "a time of day is only for a goto, and needs a full time to go by" {
+  latest = times.parse_full("2027-01-07T19:00+01:00")
+  expect understood("goto Vega 21:01", latest) == "Vega|60s"
+  expect understood("goto Vega 21:01")
+    == "21:01 has no kept star's or earlier goto's date to go by, "
+      + "so give a full time such as 2027-01-07T21:30+01:00"
+  expect understood("star Vega 1 2 21:01", each(none, latest))
+    == "the line has to end with now, or a full time such as 2027-01-07T21:30+01:00"
+  expect understood("goto Vega 00:30", times.parse_full("9999-12-31T23:00Z"))
+    == "00:30 would be outside the years 0 to 9999"
 }
 
 test "either kind of line may leave out a full time's seconds" {
@@ -81,8 +96,8 @@ test "the label of an object reads back as the same object" (
   b: sexagesimal.Angle,
 ) {
   place = Position(a, b) catch _ { return }
-  expect parse("goto {place.text()} now", uneven, now())
-    == :goto(Object { label: place.text(), position: place }, now())
+  expect parse("goto {place.text()} now", uneven, now(), none)
+    == :goto(Object { label: place.text(), position: place }, :short(now()))
 }
 
 type Marks = letters | ascii_symbols | primes

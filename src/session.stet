@@ -8,6 +8,7 @@ import ./pairing { Band, Separations, Sighting }
 import ./report { MountKind }
 import ./request { Invalid, Object }
 import ./sky
+import ./times { FullTime, Time }
 
 pub data Setup { mount: Mount, kind: MountKind, band: Band, tolerance: Arc }
 
@@ -16,7 +17,12 @@ pub data Reply { text: Text = "", warning: Text? = none, refusal: Text? = none }
 
 data Verdict { alignment: Alignment? = none, reply: Reply = Reply {} }
 
-pub type Session { setup: Setup, kept: Kept, alignment: Alignment? = none }
+pub type Session {
+  setup: Setup,
+  kept: Kept,
+  alignment: Alignment? = none,
+  goto_time: FullTime? = none,  // of the latest goto that gave a full time and was answered
+}
   // The alignment comes from the stars that are kept now, and from no others.
   claim if @kept.stars.size < 2 {
     @alignment is none
@@ -30,8 +36,11 @@ pub fn Session.new(setup: Setup, limit: StarLimit) -> Session {
 
 pub fn Session.is_aligned(self) -> Bool { @alignment is not none }
 
+// What a time of day goes by. Any full time that a kept star still has was typed after `goto_time`.
+fn Session.latest_full_time(self) -> FullTime? { @kept.latest_full_time() else @goto_time }
+
 pub fn Session.answer(edit self, line: [u8], now: Moment) -> Reply {
-  spec asked = request.parse(line, (old @setup).mount, now)
+  spec asked = request.parse(line, (old @setup).mount, now, (old self).latest_full_time())
   claim identical(@setup, old @setup) and @kept.limit == old @kept.limit
 
   // A line that can't be read changes nothing, and nor does a blank line or a comment.
@@ -42,19 +51,32 @@ pub fn Session.answer(edit self, line: [u8], now: Moment) -> Reply {
 
   // A goto is answered just when there's an alignment, for the object and the time in the line.
   claim if asked returns some(:goto(object, time)) {
-    identical(self, old self)
-      and if @alignment is some(current) {
-        succeeds and result == Reply { text: report.goto(current, object, time, @setup.kind) }
-      } else {
-        fails
-      }
+    if old @alignment is some(current) {
+      succeeds
+        and result == Reply { text: report.goto(current, object, time.moment(), @setup.kind) }
+    } else {
+      fails
+    }
+  }
+
+  // A goto changes nothing, except that a full time that's answered becomes the one to go by.
+  claim if asked returns some(:goto(_, time)) {
+    if succeeds and time is :full(full) {
+      @latest_full_time() == full
+        and @goto_time == full
+        and identical(@alignment, old @alignment)
+        and @kept.stars == (old @kept.stars).map(star => Sighted { ..star, full_time: none })
+    } else {
+      identical(self, old self)
+    }
   }
 
   // A star is kept, and the reply is the verdict on all that are.
   claim if asked returns some(:star(object, readings, time)) {
-    spec sighting = Sighting { position: object.position, readings, time }
+    spec sighting = Sighting { position: object.position, readings, time: time.moment() }
+    spec star = Sighted { label: object.label, sighting, full_time: time.full_time() }
     succeeds
-      and @kept.stars == (old @kept).with_latest(Sighted { label: object.label, sighting })
+      and @kept.stars == (old @kept).with_latest(star)
       and result
         == if @kept.stars.size == 1 {
           Reply { text: "Sighted {object.label}.\n" }
@@ -76,20 +98,29 @@ pub fn Session.answer(edit self, line: [u8], now: Moment) -> Reply {
     }
   }
 
-  match request.parse(line, @setup.mount, now) else return Reply {} {
+  match request.parse(line, @setup.mount, now, @latest_full_time()) else return Reply {} {
     :star(object, readings, time) => {
       @sight(Sighted {
         label: object.label,
-        sighting: Sighting { position: object.position, readings, time },
+        sighting: Sighting { position: object.position, readings, time: time.moment() },
+        full_time: time.full_time(),
       })
     }
     :drop(object) => @drop(object)
-    :goto(object, time) => {
-      current = @alignment
-        else fail Invalid { message: "a goto needs an accepted pair of stars before it" }
-      Reply { text: report.goto(current, object, time, @setup.kind) }
-    }
+    :goto(object, time) => @goto(object, time)
   }
+}
+
+fn Session.goto(edit self, object: Object, time: Time) -> Reply {
+  current = @alignment
+    else fail Invalid { message: "a goto needs an accepted pair of stars before it" }
+  text = report.goto(current, object, time.moment(), @setup.kind)
+  if time is :full(full) {
+    @goto_time = full
+    @kept.clear_full_times()
+  }
+
+  Reply { text }
 }
 
 fn Session.sight(edit self, star: Sighted) -> Reply {
@@ -179,27 +210,25 @@ fn accepted(setup: Setup, names: [Text], fitted: Alignment) -> Reply {
 // the same reply and leaves the same session, so nothing later can depend on which it was.
 pub fn Session.forgets_what_is_corrected(
   self,
-  label: Text,
-  typed: (Sighting, Sighting),
-  correction: Sighting,
+  typed: (Sighted, Sighted),
+  corrected: Sighted,
 ) -> ProofOnly<Bool> {
-  require typed.0.position == typed.1.position
+  require typed.0.label == typed.1.label, typed.0.sighting.position == typed.1.sighting.position
   require sky.separation(
-    typed.0.position.catalog_direction(),
-    correction.position.catalog_direction(),
+    typed.0.sighting.position.catalog_direction(),
+    corrected.sighting.position.catalog_direction(),
   ) == 0
   claim result
 
   var one = self, other = self
-  _ = one.sight(Sighted { label, sighting: typed.0 })
-  _ = other.sight(Sighted { label, sighting: typed.1 })
-  corrected = Sighted { label, sighting: correction }
+  _ = one.sight(typed.0)
+  _ = other.sight(typed.1)
   spec latest = one.kept.stars.size - 1
   prove one.differs_only_in(other, latest)
   spec before = (one.kept, other.kept)
   replies = (one.sight(corrected), other.sight(corrected))
-  prove before.0.find(correction.position) == latest
-  prove before.1.find(correction.position) == latest
+  prove before.0.find(corrected.sighting.position) == latest
+  prove before.1.find(corrected.sighting.position) == latest
   prove identical(one.kept, other.kept)
   proof_only(replies.0 == replies.1 and identical(one, other))
 }
@@ -207,6 +236,7 @@ pub fn Session.forgets_what_is_corrected(
 // Whether the sessions are the same, except for the readings and the time of one kept star.
 spec fn Session.differs_only_in(self, other: Session, at: Int) -> Bool {
   identical(@setup, other.setup)
+    and @goto_time == other.goto_time
     and @kept.limit == other.kept.limit
     and 0 <= at < @kept.stars.size == other.kept.stars.size
     and @kept.stars[at].label == other.kept.stars[at].label

@@ -323,6 +323,46 @@ test "a blank line or a comment gets no reply, and changes nothing" {
   expect session.type_in("goto Deneb now") == before
 }
 
+// Returns the moment that a goto at 21:30 is answered for, or else the message that refuses it.
+fn half_past_nine_after(lines: [Str]) -> Text {
+  var session = start(limit: 3)
+  for line in lines {
+    _ = session.type_in(line) catch _ { continue }
+  }
+
+  reply = session.type_in("goto Deneb 21:30") catch invalid { return invalid.message }
+  reply.text.trim_prefix("Deneb at ").cut_text(": ").0
+}
+
+const vega = "star Vega 0 0 now"
+const castor = "star Castor 1080 0 now"
+const sirius = "star Sirius 1570 0 2027-06-01T22:00+02:00"
+
+test "a time of day needs a full time, and now or a refused goto isn't one" {
+  expect half_past_nine_after([]).contains("full time")
+  expect half_past_nine_after([vega, castor, "goto Vega now"]).contains("full time")
+  expect half_past_nine_after(["goto Vega 2027-01-07T20:00Z", vega, castor]).contains("full time")
+  expect half_past_nine_after([sirius]) == "a goto needs an accepted pair of stars before it"
+}
+
+test "a refused star's full time counts, and so does a goto's from an earlier alignment" {
+  expect half_past_nine_after([castor, "star Pollux 1100 0 2027-01-07T20:00Z", vega])
+    == "2027-01-07T21:30:00Z"
+  expect half_past_nine_after([vega, sirius, "goto Vega 2027-01-07T20:00Z", "drop Sirius", castor])
+    == "2027-01-07T21:30:00Z"
+}
+
+test "a full time is forgotten with its sighting" {
+  expect half_past_nine_after([vega, castor, sirius]) == "2027-06-01T19:30:00Z"
+  forget = each("drop Sirius", "star Sirius 1570 0 now")
+  expect half_past_nine_after([vega, castor, sirius, forget]).contains("full time")
+  expect half_past_nine_after([vega, "star Castor 1080 0 2027-01-07T20:00Z", sirius, forget])
+    == "2027-01-07T21:30:00Z"
+  expect half_past_nine_after([vega, castor, "goto Vega 2027-01-07T20:00Z", sirius, forget])
+    == "2027-01-07T21:30:00Z"
+  expect half_past_nine_after([sirius, vega, castor, "star Altair 0 300 now"]).contains("full time")
+}
+
 test "each refusal gives its reason" {
   (line, reason) = each(
     (

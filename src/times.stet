@@ -4,6 +4,20 @@ import time { Offset, TimeOfDay, Timestamp }
 // A time that was typed with its date and its offset from UTC.
 pub data FullTime { moment: Moment, offset: Offset }
 
+// A line's time. It's `short` if it was typed as now, or as a time of day.
+pub type Time = full(FullTime) | short(Moment)
+
+pub fn Time.moment(self) -> Moment {
+  match self {
+    :full(full) => full.moment
+    :short(moment) => moment
+  }
+}
+
+pub fn Time.full_time(self) -> FullTime? {
+  if self is :full(full) { full } else { none }
+}
+
 const minutes_end = "2027-01-07T21:30".size
 
 // Reads a time such as 2027-01-07T21:30:00+01:00, which may leave out its seconds.
