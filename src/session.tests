@@ -1,3 +1,4 @@
+import time { Offset, TimeOfDay, Timestamp }
 import ./encoder { Encoder }
 import ./helpers { moment }
 import ./mount { Axis }
@@ -361,6 +362,66 @@ test "a full time is forgotten with its sighting" {
   expect half_past_nine_after([vega, castor, "goto Vega 2027-01-07T20:00Z", sirius, forget])
     == "2027-01-07T21:30:00Z"
   expect half_past_nine_after([sirius, vega, castor, "star Altair 0 300 now"]).contains("full time")
+}
+
+data Written { seconds: i32, offset: Offset }
+
+fn Written.text(self) -> Text {
+  Timestamp.of(Moment.from_seconds(@seconds)).format_with_offset(@offset)
+}
+
+// Writes a time of day in full, by trying the day before, the day itself and the day after.
+fn Written.in_full(self, clock: Str) -> Text {
+  (day, zone) = (moment("{@text()[..10]}T12:00:00Z"), @text()[19..])
+  tried = [-24h, 0s, 24h].map(shift => "{time.date(day + shift)}T{clock}{zone}")
+  [meant] = tried.filter(text => -6h <= moment(text) - moment(@text()) < 18h)
+    else panic("just one is in the span")
+  meant
+}
+
+// A time that's none is typed as now.
+type Line = star(KnownStar, Written?) | drop(KnownStar) | goto(Written?) | unreadable(Written)
+
+fn Line.text(self) -> Text {
+  match self {
+    :star(star, when) => "star {star.name} {700 * Int(star)} 0 {when?.text() else "now"}"
+    :drop(star) => "drop {star.name}"
+    :goto(when) => "goto Deneb {when?.text() else "now"}"
+    :unreadable(when) => "star Vega -1 0 {when.text()}"
+  }
+}
+
+test "a time of day is answered as if written in full, from the latest full time that's left" (
+  limit: SmallLimit,
+  lines: List<Line>,
+  clock: TimeOfDay,
+) {
+  // `history` has the kept stars and all the answered gotos, in the order that they were typed.
+  var session = start(limit: limit), history = List<(KnownStar?, Written?)>()
+  typed = "{clock}".first_bytes(8)
+  for line in lines {
+    match line {
+      :star(star, when) => {
+        history.retain(entry => entry.0 != star)
+        history.push((star, when))
+        if history.count(entry => entry.0 is not none) > limit {
+          history.remove(history.find_where(entry => entry.0 is not none) else panic("no star"))
+        }
+      }
+      :drop(star) => history.retain(entry => entry.0 != star)
+      :goto(when) => if session.is_aligned() { history.push((none, when)) }
+      :unreadable(_) => {}
+    }
+
+    _ = session.refusal(line.text())
+    if history.filter_map(entry => entry.1).last() is some(latest) {
+      var twin = copy session
+      expect session.told_of("goto Rigel {typed}")
+        == twin.told_of("goto Rigel {latest.in_full(typed)}")
+    } else {
+      expect session.refusal("goto Rigel {typed}").contains("full time")
+    }
+  }
 }
 
 test "each refusal gives its reason" {
