@@ -69,9 +69,23 @@ pub fn Kept.add(edit self, star: Sighted) {
 }
 
 pub fn Kept.latest_full_time(self) -> FullTime? {
+  claim if result is none {
+    every star in @stars { star.full_time is none }
+  }
+
+  claim every at, star in @stars {
+    if star.full_time is not none
+        and every later in at + 1..@stars.size { @stars[later].full_time is none } {
+      result == star.full_time
+    }
+  }
+
   @stars.last_where(star => star.full_time is not none)?.full_time
 }
 
 pub fn Kept.clear_full_times(edit self) {
+  claim @limit == old @limit
+  claim @stars == (old @stars).map(star => Sighted { ..star, full_time: none })
+
   for edit star in @stars { star.full_time = none }
 }

@@ -3,6 +3,7 @@
 //     star OBJECT PAN TILT TIME
 //     goto OBJECT TIME
 //     drop OBJECT
+import time { TimeOfDay }
 import ./mount { Axis, Mount, Readings }
 import ./sexagesimal
 import ./sky { Position }
@@ -38,6 +39,17 @@ pub fn parse(line: [u8], mount: Mount, now: Moment, latest: FullTime?) -> Reques
     mount.pan.encoder.can_show(readings.pan) and mount.tilt.encoder.can_show(readings.tilt)
   }
 
+  // A line's time is its last word, and only a goto's may be a time of day.
+  claim if succeeds and result is some(:goto(_, when)) {
+    last_word(line) is some(word)
+      and parse_goto_time(word, now, latest) returns meant
+      and when == meant
+  }
+
+  claim if succeeds and result is some(:star(_, _, when)) {
+    last_word(line) is some(word) and parse_time(word, now) == when
+  }
+
   text = line.cut('#').0.utf8() else fail Invalid { message: "the line isn't UTF-8" }
   words = text.words().list()
   verb = try words.first()
@@ -64,11 +76,31 @@ pub fn parse(line: [u8], mount: Mount, now: Moment, latest: FullTime?) -> Reques
   }
 }
 
+spec fn last_word(line: [u8]) -> Str? { (try line.cut('#').0.utf8()).words().list().last() }
+
 fn parse_time(word: Str, now: Moment) -> Time? {
+  claim every typed: TimeOfDay {
+    if times.spells(word, typed) { result is none }
+  }
+
   if word == "now" { :short(now) } else { :full(try times.parse_full(word)) }
 }
 
 fn parse_goto_time(word: Str, now: Moment, latest: FullTime?) -> Time {
+  // A time of day is answered for the moment that it stands for, and is refused if there's none.
+  claim every typed: TimeOfDay {
+    if times.spells(word, typed) {
+      if latest is some(full) {
+        (fails or (result is :short(moment) and full.means(typed, moment)))
+          and every meant: Moment {
+            if full.means(typed, meant) { succeeds }
+          }
+      } else {
+        fails
+      }
+    }
+  }
+
   if parse_time(word, now) is some(when) { return when }
   typed = times.parse_time_of_day(word) else fail Invalid {
     message: "the line has to end with now, a time of day such as 21:30, or {a_full_time}",
@@ -81,6 +113,21 @@ fn parse_goto_time(word: Str, now: Moment, latest: FullTime?) -> Time {
   moment = full.moment_showing(typed)
     else fail Invalid { message: "{word} would be outside the years 0 to 9999" }
   :short(moment)
+}
+
+// The moment of a time of day can always be written in full, and is then read as the same moment.
+// That's all of a goto's time that its answer depends on, as `Session.answer` claims.
+pub proof fn time_of_day_is_as_in_full(
+  word: Str,
+  typed: TimeOfDay,
+  now: Moment,
+  latest: FullTime?,
+) {
+  require times.spells(word, typed)
+  claim if parse_goto_time(word, now, latest) returns when {
+    parse_goto_time(time.format(when.moment()), now, latest) returns :full(full)
+      and full.moment == when.moment()
+  }
 }
 
 fn parse_reading(word: Str, name: Str, axis: Axis) -> Int {

@@ -26,8 +26,14 @@ pub type Session {
   // The alignment comes from the stars that are kept now, and from no others.
   claim if @kept.stars.size < 2 {
     @alignment is none
+  } else if align(
+    @setup.mount,
+    @setup.band,
+    @kept.stars.map(star => star.sighting),
+  ) returns fitted {
+    @alignment is some(current) and identical(current, fitted)
   } else {
-    identical(@alignment, judge(@setup, @kept.stars).alignment)
+    @alignment is none
   }
 
 pub fn Session.new(setup: Setup, limit: StarLimit) -> Session {
@@ -84,6 +90,11 @@ pub fn Session.answer(edit self, line: [u8], now: Moment) -> Reply {
           judge(@setup, @kept.stars).reply
         }
   }
+
+  // A star's full time becomes the one to go by, whatever the verdict. Neither a star nor a drop
+  // loses the latest goto's.
+  claim if asked returns some(:star(_, _, :full(full))) { @latest_full_time() == full }
+  claim if asked returns some(:star(_, _, _) | :drop(_)) { @goto_time == old @goto_time }
 
   // A drop forgets a kept star, and its name comes before the verdict on the rest.
   claim if asked returns some(:drop(object)) {
