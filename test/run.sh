@@ -58,6 +58,15 @@ awk 'BEGIN {
 tail -n 1 out | grep -q 'pan 315.0000° (count 3150), tilt 343.0000° (count 3430)'
 [ "$(grep -c -v '^twostar: line 2: warning' err)" = 0 ]
 
+# So is a long plan by times of day, with a full time on every other line, after twelve stars.
+{
+  head -n 12 twelve
+  yes 'goto Vega 2000-01-01T01:00-08:00
+goto 3h -20d 04:00' | head -n 100000
+} > plan
+"$PROGRAM" align --counts 3600 --stars 12 plan > out 2> err
+[ "$(grep -c ' at 2000-01-01T12:00:00Z: pan 315.0000° (count 3150), tilt 343' out)" = 50000 ]
+
 # Output that's lost has its own exit code.
 if [ -e /dev/full ]; then
   code=0
