@@ -3,7 +3,8 @@
 ## Open questions
 - Should a time of day go by the full time of a star that has since been dropped, replaced or pushed
   out? It may be the most recent that was typed, but rule 7 says that no goto depends on it. So it's
-  forgotten with its sighting, and the goto goes by the most recent that's left, or is refused.
+  forgotten with its sighting, and the goto goes by the most recent that's left, or is refused. A
+  goto that was answered while that star was kept still counts, and one that was refused still doesn't.
 
 ## Rules that must always hold
 1. A count that I'm told to drive to is one that my encoder can show, and it's the count nearest

@@ -36,7 +36,9 @@ comment.
 - **TILT** is the altitude or declination encoder's. It's 0 with the tube square to the pan axis
   (or give that reading as `--tilt-zero`), and counts up toward the zenith or the north pole (or add
   `--reverse-tilt`).
-- **TIME** is `now`, or a time with its offset from UTC, such as `2027-01-07T21:30:00+01:00`.
+- **TIME** is `now`, or a *full time*, with its date and its offset from UTC, such as
+  `2027-01-07T21:30:00+01:00` or, without the seconds, `2027-01-07T21:30+01:00`. A goto may also give
+  [just the time of day](#giving-just-the-time-of-day), as in `goto Vega 21:30`.
 
 The *expected* separation is the catalog's, allowing for the sky's turn between the sightings. A
 pair is refused unless both are from 20° to 160°. There's a warning if the measured one is more than
@@ -75,6 +77,33 @@ It exits with 0 if it answered every line and ended up aligned, even with a warn
 a drop. It exits with 1 if a line or the stars were refused (even if you then corrected them) or
 fewer than two were left, 2 for a bad option or unreadable input, and 3 if an answer, a warning or a
 refusal couldn't be written.
+
+## Giving just the time of day
+A goto's time may be `HH:MM` or `HH:MM:SS`, from 00:00 to 23:59:59, with two digits in each field and
+no fraction or offset. A `star` line still needs a full time or `now`.
+
+    out/twostar align --counts 10000 <<END
+    star Capella 1137 1630 2027-01-07T20:00+01:00
+    star Deneb 7169 1052 2027-01-07T20:04:30+01:00
+    goto Sirius 23:59:59
+    goto Regulus 00:30
+    END
+
+ends with these, whose times are in UTC as always:
+
+    Sirius at 2027-01-07T22:59:59Z: pan 130.3114° (count 3620), tilt 21.2478° (count 590)
+    Regulus at 2027-01-07T23:30:00Z: pan 73.3174° (count 2037), tilt 31.9417° (count 887)
+
+A time of day goes by the full time that you typed most recently, on a `star` or a `goto` line. It
+has that offset, and is on the day that puts it from 6 hours before that time to under 18 hours
+after it. So here `00:30` is `2027-01-08T00:30:00+01:00`.
+- `now` and other times of day don't count, and nor does a line that can't be read or a goto that's
+  refused.
+- A star's full time is forgotten once that sighting is dropped, replaced or pushed out, and the most
+  recent one that's left is used.
+- With no full time to go by, the goto is refused.
+- **The offset doesn't follow a change of the clocks during the night.** For times after one, give a
+  goto a full time with the new offset, and later times of day go by that.
 
 ## Aligning on more stars
 `--stars N` keeps the latest N sightings, from 2 to 12. More stars can show up a slip or a wrong-way
@@ -135,12 +164,12 @@ Proved, for every input:
   and no room, it pushes out the oldest. A drop removes just that same star, and prints its kept
   name before the verdict on the rest, or else is refused and changes nothing.
 - The alignment always comes from the stars that are kept now. A line that drops, replaces or pushes
-  out a sighting gets the same reply, and leaves the same stars and alignment for later lines,
-  whatever that sighting's readings and time were.
+  out a sighting gets the same reply, and leaves the same stars, alignment and full time for later
+  lines, whatever that sighting's readings and time were.
 - A pair is accepted just when its catalog and expected separations are in the band, and its readings
   aren't the same direction or opposite ones. More stars are accepted just when some pair of them
-  would be. Refused stars leave no alignment to use, and a goto, a comment or a line that can't be
-  read changes nothing.
+  would be. Refused stars leave no alignment to use. A comment or a line that can't be read changes
+  nothing, and nor does a goto, except that an answered one's full time becomes the one to go by.
 - The tilt zero is fitted just when some three stars are accepted in all three pairs, and two of them
   have pans at least 60° apart. Otherwise it's as given. The fitted value is only tested.
 - An accepted pair gets a warning just when its measured separation is off by more than the
@@ -156,6 +185,12 @@ Proved, for every input:
   tested.
 - The goto, "or flipped", "Separation", "Tilt zero" and "Pointing error" lines, and a pair's warning,
   hold exactly those figures, each in its place.
+- A word is read as a time of day just when it's `HH:MM` or `HH:MM:SS`, from 00:00 to 23:59:59, and
+  never on a `star` line. It goes by the latest full time of a kept star or an answered goto.
+- The moment of a time of day shows that time at the full time's offset, and is from 6 hours before
+  the full time to under 18 hours after it. The time is refused just when there's no full time, or
+  that moment is outside the years 0 to 9999. The goto prints exactly what it would with that moment
+  written in full, in UTC. Writing it with another offset is only tested.
 - Every answer, warning and refusal is written in full, or else the session ends in failure.
 
 Those proofs begin once a line has been split into its object, readings and time. They take the
@@ -175,7 +210,7 @@ Only tested:
   error is no more than that, apart from rounding. The pan error is no more than that miss can cause
   at the star's distance from the pan axis, which is up to 180° for a star that's right beside it.
 - Taking the input a line at a time, splitting a line, turning °, ' and " into letters, and reading
-  names, times and options.
+  names, options and full times that leave out their seconds.
 - The printed names and times, the "Star misses" line, the wording of refusals and of the warnings
   for three or more stars, and the exit codes.
 - The stars' coordinates. All fifty match second entries to the last digit, and their galactic
