@@ -4,7 +4,8 @@
 - Should a time of day go by the full time of a star that has since been dropped, replaced or pushed
   out? It may be the most recent that was typed, but rule 7 says that no goto depends on it. So it's
   forgotten with its sighting, and the goto goes by the most recent that's left, or is refused. A
-  goto that was answered while that star was kept still counts, and one that was refused still doesn't.
+  goto that was answered while that star was kept still counts, and one that was refused still
+  doesn't.
 
 ## Rules that must always hold
 1. A count that I'm told to drive to is one that my encoder can show, and it's the count nearest
@@ -47,8 +48,8 @@
 - A time of day goes by the most recently typed full time, of a star that's still kept, accepted or
   not, or of a goto that was answered. That goto still counts once its alignment is gone. With no
   such time, the refusal asks for a "full time", whatever else is wrong with the goto.
-- It has that full time's offset, and is from 6 hours before it to under 18 hours after it. If that's
-  outside the years 0 to 9999 in UTC, it's refused, as it would be in full.
+- It has that full time's offset, and is from 6 hours before it to under 18 hours after it. If
+  that's outside the years 0 to 9999 in UTC, it's refused, as it would be in full.
 - Three or more stars are accepted if some pair of them would be, with the given `--tilt-zero`. If
   not, the refusal gives the reason for the latest two.
 - All the kept stars count equally. The fit has the least sum of squared chords between their

@@ -37,8 +37,8 @@ comment.
   (or give that reading as `--tilt-zero`), and counts up toward the zenith or the north pole (or add
   `--reverse-tilt`).
 - **TIME** is `now`, or a *full time*, with its date and its offset from UTC, such as
-  `2027-01-07T21:30:00+01:00` or, without the seconds, `2027-01-07T21:30+01:00`. A goto may also give
-  [just the time of day](#giving-just-the-time-of-day), as in `goto Vega 21:30`.
+  `2027-01-07T21:30:00+01:00` or, without the seconds, `2027-01-07T21:30+01:00`. A goto may also
+  give [just the time of day](#giving-just-the-time-of-day), as in `goto Vega 21:30`.
 
 The *expected* separation is the catalog's, allowing for the sky's turn between the sightings. A
 pair is refused unless both are from 20° to 160°. There's a warning if the measured one is more than
@@ -79,8 +79,8 @@ fewer than two were left, 2 for a bad option or unreadable input, and 3 if an an
 refusal couldn't be written.
 
 ## Giving just the time of day
-A goto's time may be `HH:MM` or `HH:MM:SS`, from 00:00 to 23:59:59, with two digits in each field and
-no fraction or offset. A `star` line still needs a full time or `now`.
+A goto's time may be `HH:MM` or `HH:MM:SS`, from 00:00 to 23:59:59, with two digits in each field
+and no fraction or offset. A `star` line still needs a full time or `now`.
 
     out/twostar align --counts 10000 <<END
     star Capella 1137 1630 2027-01-07T20:00+01:00
@@ -99,8 +99,8 @@ has that offset, and is on the day that puts it from 6 hours before that time to
 after it. So here `00:30` is `2027-01-08T00:30:00+01:00`.
 - `now` and other times of day don't count, and nor does a line that can't be read or a goto that's
   refused.
-- A star's full time is forgotten once that sighting is dropped, replaced or pushed out, and the most
-  recent one that's left is used.
+- A star's full time is forgotten once that sighting is dropped, replaced or pushed out, and the
+  most recent one that's left is used.
 - With no full time to go by, the goto is refused.
 - **The offset doesn't follow a change of the clocks during the night.** For times after one, give a
   goto a full time with the new offset, and later times of day go by that.
