@@ -152,49 +152,61 @@ The limits are:
   equally well. The one nearer `--tilt-zero` is used. The default band rules this out.
 
 ## What's proved, and what's tested
-Proved, for every input:
-- The count of a goto, flipped or not, or of the tilt zero is from 0 to the counts per revolution
-  minus one, and no other count is nearer its angle in degrees, going around the circle.
-- No text is read as an angle if it has sixty or more minutes or seconds, whatever its form.
+The proofs begin once a line has been split into its object, readings and time. They take every
+separation, miss and goto angle as the trigonometry gives it, so **that a goto points at its object
+is only tested.** They don't rule out a crash.
+
+Proved about counts and angles:
+- Every count in a goto or a "Tilt zero" line is one that the encoder can show, and no other count
+  is nearer the angle beside it.
+- A reading is accepted just when its encoder can show it, and is the count that was typed.
+- An angle with sixty or more minutes or seconds is never accepted, whatever its form.
 - An angle of at most a turn, with minutes and seconds under sixty, is read as its value, to six
   places. That holds with or without a sign, spaces, the later fields or a fraction in the last one.
 - A sexagesimal angle that's printed reads back as the same angle.
-- A reading is accepted just when its encoder can show it, and is the count that was typed.
+
+Proved about the kept stars:
 - A star replaces the latest kept one whose catalog separation from it is 0.0000°. If there's none
-  and no room, it pushes out the oldest. A drop removes just that same star, and prints its kept
-  name before the verdict on the rest, or else is refused and changes nothing.
-- The alignment always comes from the stars that are kept now. A line that drops, replaces or pushes
-  out a sighting gets the same reply, and leaves the same stars, alignment and full time for later
-  lines, whatever that sighting's readings and time were.
+  and no room, it pushes out the oldest.
+- A drop finds its star in the same way, removes only that one, and prints its name as it was kept.
+  If there's none, the drop is refused and changes nothing.
+- The alignment always comes from the stars that are kept now. Refused stars leave no alignment.
+- Nothing is kept of a sighting's readings or time once it's dropped, replaced or pushed out. But if
+  it caused a goto to be refused, that goto's full time still doesn't count.
+- A comment or a line that can't be read changes nothing. Nor does a goto, except that an answered
+  one's full time becomes the one to go by.
+
+Proved about refusals and warnings:
 - A pair is accepted just when its catalog and expected separations are in the band, and its readings
   aren't the same direction or opposite ones. More stars are accepted just when some pair of them
-  would be. Refused stars leave no alignment to use. A comment or a line that can't be read changes
-  nothing, and nor does a goto, except that an answered one's full time becomes the one to go by.
+  would be.
 - The tilt zero is fitted just when some three stars are accepted in all three pairs, and two of them
-  have pans at least 60° apart. Otherwise it's as given. The fitted value is only tested.
+  have pans at least 60° apart. Otherwise it's as given.
 - An accepted pair gets a warning just when its measured separation is off by more than the
-  tolerance. More stars get one just when a miss is over half the tolerance. The three warnings are
-  tried in the order above, and the star that's blamed has the largest miss, and is the oldest on a
-  tie. Telling whether the first two apply is only tested.
+  tolerance. More stars get one just when a miss is over half the tolerance.
+- The three warnings are tried in the order above. A star that's blamed has the largest miss, and is
+  the oldest on a tie. Telling whether the first two warnings apply is only tested.
+
+Proved about gotos and what's printed:
 - A goto to any kept star, at the time of its sighting, is within the pan and tilt errors of its
   readings, in degrees and in counts. No smaller figures would cover all those gotos, and the error
-  on the sky is the largest of the stars' misses. That the misses are small is only tested.
-- A goto is worked out for the side on which the nearest kept star was sighted, the oldest on a tie,
-  and "or flipped" for the other. An altazimuth goto has that second line just when the first is for
-  the far side, so one for the near side is always printed. Where the poses then point is only
-  tested.
+  on the sky is the largest of the stars' misses.
+- A goto uses the side on which the nearest kept star was sighted, the oldest on a tie, and "or
+  flipped" uses the other. An altazimuth goto has that second line just when the first uses the side
+  past the zenith.
 - The goto, "or flipped", "Separation", "Tilt zero" and "Pointing error" lines, and a pair's warning,
-  hold exactly those figures, each in its place.
-- A word is read as a time of day just when it's `HH:MM` or `HH:MM:SS`, from 00:00 to 23:59:59, and
-  never on a `star` line. It goes by the latest full time of a kept star or an answered goto.
-- The moment of a time of day shows that time at the full time's offset, and is from 6 hours before
-  the full time to under 18 hours after it. The time is refused just when there's no full time, or
-  that moment is outside the years 0 to 9999. The goto prints exactly what it would with that moment
-  written in full, in UTC. Writing it with another offset is only tested.
+  hold exactly the figures that were worked out, each in its place.
 - Every answer, warning and refusal is written in full, or else the session ends in failure.
 
-Those proofs begin once a line has been split into its object, readings and time. They take the
-separations and a goto's angles as the trigonometry gives them, and don't rule out a crash.
+Proved about a time of day:
+- It's `HH:MM` or `HH:MM:SS`, from 00:00 to 23:59:59, and is never accepted on a `star` line.
+- It goes by the latest full time of a kept star or an answered goto. That's proved until a `drop`,
+  or a star that's sighted `now`. Finding the latest one that's left after those is only tested.
+- Its moment shows the time that you typed, at that full time's offset, and is from 6 hours before
+  the full time to under 18 hours after it. The time is refused just when there's no full time to go
+  by, or that moment is outside the years 0 to 9999.
+- The goto prints exactly what it would with that moment written in full, in UTC. Writing it with
+  another offset is only tested.
 
 Only tested:
 - All of the trigonometry, including the separations themselves. Sidereal time and precession match
