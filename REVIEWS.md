@@ -67,3 +67,73 @@ examples use `--counts 10000`.
    The goto is 111° from the star. The "Pan axis" line says 58° north, 25° west, for a site at 51.5°
    north on the Greenwich meridian. This happened to 17 of 3,000 random triples. The stars fit far
    better with the encoder reversed (0.0093° against 0.2326°), so should that get a warning too?
+
+## 2027-01-07, of 2ddc714
+**No bug found.** This review looked where the one above didn't, again on the built program.
+
+### What I tried
+- Waits of 11 minutes on a terminal, a pipe, a FIFO, a stopped process and unread output. Nothing was
+  lost or timed out, and `now` was the time of its line. Also Ctrl-C, Ctrl-D and a hangup.
+- A file cut at every byte, renamed over or emptied while in use, given twice, and reached through
+  good, dangling and looping links. Also output that reached a limit on its size.
+- About 100 lines that resemble good ones: pasted signs and spaces, `-0d 30m`, a date apart from its
+  time, a leap second, the years 0 and 9999, and a microsecond past the 6-hour edge.
+- 3,000 nights with unequal encoders and any tilt zero, each run again with one thing changed. The
+  stars' order, repeated lines, and a dropped or pushed-out star changed no goto. A warning said
+  "wrong way" just when reversing either encoder really did clear it.
+- About 25,000 nights on visible stars, against a sky model of my own, with readings rounded to
+  10,000 counts, and with refraction, a wrong tilt zero, a slip or a wrong hour. With only rounding
+  and refraction, no goto was over 0.3° out. The rest gave the gaps below.
+
+### For the owner to decide
+The four above are still open. These too follow the rules as written, but can give a wrong goto with
+no warning. The examples use `--counts 10000 --mount equatorial`.
+
+5. **A pair can hide a wrong tilt zero or a wrong hour.** With the zero 3° out (it's 83):
+
+       star Rigel 8859 9856 2027-01-07T19:23Z
+       star Enif 2007 361 2027-01-07T19:26Z
+       goto Capella 19:38
+
+   The goto is 3.9° out, and the error on the sky is given as 0.1944°. There was no warning for 34%
+   of such pairs on an equatorial mount, and 7% on an altazimuth one. Nor was there for 7% of pairs
+   with one time an hour late, as here, where Adhara's should be 03:38:
+
+       star Canopus 1808 8536 2027-01-08T03:35Z
+       star Adhara 1585 9194 2027-01-08T04:38Z
+       goto Spica 03:50
+
+   That goto is 32° out, with an error of 0.0795°. The "Pan axis" line shows both mistakes, at 5° and
+   19° from the pole. README.md advises a third star only for a new setup. Should it for every night?
+6. **A slip can get the "wrong way" warning, and taking its advice hides the slip.** With `--stars
+   3`, encoders that count the right way, and Pollux's pan 2° out (it should be 1423):
+
+       star Castor 1456 884 2027-01-08T03:56Z
+       star Polaris 3344 2483 2027-01-08T03:59Z
+       star Pollux 1479 777 2027-01-08T04:02Z
+       goto Alphard 04:11
+
+   The goto is 1.1° out, and the warning suggests `--reverse-pan`. With that it's 47° out, with no
+   warning, and the "Pan axis" line is a believable 1.1570° from the pole. It's rare: 12 of 7,957
+   such slips got this warning. Should it be kept for stars that are well out of line?
+7. **A fitted zero that stops at its limit gets no warning of its own.** With `--stars 5`, and the
+   zero 11° out:
+
+       star Capella 1054 1586 2027-01-08T00:41Z
+       star Alphard 9337 64 2027-01-08T00:44Z
+       star Bellatrix 1041 485 2027-01-08T00:47Z
+       star Sirius 507 9842 2027-01-08T00:50Z
+       star Aldebaran 1423 768 2027-01-08T00:53Z
+       goto Dubhe 00:56
+
+   The report says "10.0000° (count 278), fitted", and the goto is 1.2° out. No miss is over half the
+   tolerance, so only the first pair is warned of, as it is for any zero that's well out. This is rare
+   too: 2 of 2,000 such nights, with the zero 11° to 15° out. Should the limit always get a warning?
+
+### Smaller things
+- Offsets such as `+01` and `+0100` are accepted, which no page says. So a file that's cut short
+  inside its last `+05:30` is answered for half an hour later, and exits with 0.
+- A lone CR doesn't end a line, so a comment hides whatever follows one.
+- NOTES.md says that a time of day with nothing to go by asks for a "full time", "whatever else is
+  wrong". A line with too few words, such as `goto 21:30`, is told "expected goto OBJECT TIME"
+  instead. That seems the better answer.
