@@ -1,0 +1,42 @@
+// Mistakes that would send a goto far astray, through the real main on a simulated machine.
+import server/scenarios { CommandResult, run_command }
+import ./main
+
+fn expect_night(options: Str, input: Str, expected: CommandResult) {
+  scenarios.run(main.main, autostart: false, () => {
+    expect run_command("align {options}", input: input) == expected
+  })
+}
+
+test "a slip can look like a wrong-way encoder, so that warning asks for another star"
+    with scenarios {
+  input = """
+    star Castor 1456 884 2027-01-08T03:56Z
+    star Polaris 3344 2483 2027-01-08T03:59Z
+    star Pollux 1479 777 2027-01-08T04:02Z
+    goto Alphard 04:11
+    """
+  output = """
+    Sighted Castor.
+    Aligned on Castor and Polaris.
+      Separation:      catalog 57.9326°, expected 57.9402°, measured 57.9482°
+      Pointing error:  pan 0.3451° (10 counts), tilt 0.0040° (0 counts), on the sky 0.0040°
+      Pan axis:        0.0117° from the north celestial pole
+    Aligned on Castor, Polaris and Pollux.
+      Star misses:     Castor 0.8746°, Polaris 0.0671°, Pollux 0.8412°
+      Tilt zero:       0.0000° (count 0), as given
+      Pointing error:  pan 1.9961° (55 counts), tilt 0.0640° (2 counts), on the sky 0.8746°
+      Pan axis:        0.0827° from the north celestial pole
+    Alphard at 2027-01-08T04:11:00Z: pan 29.1213° (count 809), tilt 351.1901° (count 9755)
+      or flipped: pan 209.1213° (count 5809), tilt 188.8099° (count 5245)
+
+    """
+  errors = """
+    twostar: line 3: warning: a star misses by 0.8746°, which is over half the tolerance of 0.5000°. An encoder may count the wrong way, so try adding or removing either --reverse-pan or --reverse-tilt. A slip can look the same, so check on another star, well off the line of the kept ones
+
+    """
+  expect_night("--counts 10000 --mount equatorial --stars 3", input, CommandResult {
+    stdout: output,
+    stderr: errors,
+  })
+}
