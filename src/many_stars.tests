@@ -1,7 +1,7 @@
 // Whole nights with --stars, through the real main on a simulated machine.
 import server/scenarios { CommandResult, run_command }
 import ./main
-import ./model { Target, TrueMount, counts_per_degree, degrees_apart }
+import ./model { Target, TrueMount, counts_per_degree, degrees_apart, distinct }
 import ./mount { Readings, Side }
 import ./transcript { Figures }
 
@@ -327,16 +327,6 @@ test "a zero that's over 10° out is blamed" with scenarios {
 
     """
   expect_night("--counts 10000 --stars 3", input, CommandResult { stdout: output, stderr: errors })
-}
-
-// Keeps the first star of each object, and at most twelve, so that none is replaced or pushed out.
-fn distinct<T: Copy>(stars: [(Target, T)]) -> List<(Target, T)> {
-  var kept = List<(Target, T)>()
-  for star in stars {
-    if kept.size < 12 and not kept.any(other => other.0.is_same_object(star.0)) { kept.push(star) }
-  }
-
-  kept
 }
 
 // Returns the lines from the report on the last star onward, and what was said of that star's line.

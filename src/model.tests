@@ -38,6 +38,16 @@ pub fn Target.is_same_object(self, other: Target) -> Bool {
     and (@right_ascension == other.right_ascension or @declination.abs() == 90)
 }
 
+// Keeps the first star of each object, and at most twelve, so that none is replaced or pushed out.
+pub fn distinct<T: Copy>(stars: [(Target, T)]) -> List<(Target, T)> {
+  var kept = List<(Target, T)>()
+  for star in stars {
+    if kept.size < 12 and not kept.any(other => other.0.is_same_object(star.0)) { kept.push(star) }
+  }
+
+  kept
+}
+
 // Returns a goto line, or a star line if there are readings.
 pub fn Target.line(self, night: u16, readings: Readings? = none) -> Text {
   object = "{@right_ascension}d {@declination}d"

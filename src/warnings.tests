@@ -1,6 +1,8 @@
 // Mistakes that would send a goto far astray, through the real main on a simulated machine.
 import server/scenarios { CommandResult, run_command }
 import ./main
+import ./model { Target, TrueMount, counts_per_degree, distinct }
+import ./mount { Side }
 
 fn expect_night(options: Str, input: Str, expected: CommandResult) {
   scenarios.run(main.main, autostart: false, () => {
@@ -38,5 +40,60 @@ test "a slip can look like a wrong-way encoder, so that warning asks for another
   expect_night("--counts 10000 --mount equatorial --stars 3", input, CommandResult {
     stdout: output,
     stderr: errors,
+  })
+}
+
+const counts_per_turn = 360 * counts_per_degree
+
+type Flattening = Int where 1 <= it <= 100
+
+// Declinations are divided by `flattening`, so that the stars are often almost in a line.
+data Night {
+  truth: TrueMount,
+  date: u16,
+  three: [(Target, Side); 3],
+  more: List<(Target, Side)>,
+  flattening: Flattening,
+}
+
+// The last star's pan is `slip` counts out.
+data Mistakes { is_pan_wrong_way: Bool = false, is_tilt_wrong_way: Bool = false, slip: i16 = 0 }
+
+// Returns the warning on the last star's line, or "". Returns none if fewer than three stars are
+// distinct, or if they're refused.
+fn Night.warning(self, mistakes: Mistakes) -> Text? {
+  stars = distinct((@three + @more).map(((target, side)) => {
+    (Target { ..target, declination: target.declination / @flattening }, side)
+  }))
+
+  if stars.size < 3 { return none }
+  var input = ""
+  for at, (target, side) in stars {
+    var readings = @truth.sight(target, @date, side).readings
+    if at == stars.size - 1 {
+      readings.pan = (readings.pan + mistakes.slip).floor_mod(counts_per_turn)
+    }
+
+    input += target.line(@date, readings)
+  }
+
+  var command = "align --stars 12 --counts {counts_per_turn}"
+  command += " --tilt-zero {@truth.tilt_at_level * counts_per_degree}"
+  if @truth.reverses_pan != mistakes.is_pan_wrong_way { command += " --reverse-pan" }
+  if @truth.reverses_tilt != mistakes.is_tilt_wrong_way { command += " --reverse-tilt" }
+  errors = run_command(command, input: input).stderr
+  said = errors.cut_text("line {stars.size}: ").1 else return ""
+  try said.strip_prefix("warning: ")
+}
+
+test "whatever the mistake, advice to reverse an encoder asks for another star" (
+  night: Night,
+  mistakes: Mistakes,
+) with scenarios {
+  scenarios.run(main.main, autostart: false, () => {
+    warning = night.warning(mistakes) else return
+    if warning.contains("wrong way") or warning.contains("--reverse") {
+      expect warning.contains("another star, well off the line of the kept ones")
+    }
   })
 }
