@@ -139,7 +139,7 @@ for gotos and for what's past the zenith. Otherwise it's *as given*.
 If a miss is over half the tolerance, there's one warning, which is the first of these that applies:
 1. An encoder may count the wrong way, as the stars fit with one reversed. It could be either, so
    try `--reverse-pan` or `--reverse-tilt`, and see which puts the "Pan axis" line where it should
-   be.
+   be. Either way, check on another star, well off the line of the kept ones.
 2. Check `--tilt-zero`, as the fitted zero is a full 10° from it.
 3. The star that misses most is named. Sight it again, or drop it.
 
@@ -147,6 +147,9 @@ The limits are:
 - **The star that's named may not be the bad one, especially among three.** The fit spreads a slip
   over all the stars and the tilt zero, and may even hide it. Another star, well away from the rest,
   makes it clearer.
+- **A slip can cause the "wrong way" warning, and reversing an encoder then hides it.** The warning
+  goes, but gotos can be tens of degrees out. Only another star, well off the line of the kept ones,
+  tells the two mistakes apart.
 - **Stars in a line can still hide a wrong-way encoder,** however many there are.
 - Stars that are all the same distance from the pan axis, and within 10° of it, may fit two zeros
   equally well. The one nearer `--tilt-zero` is used. The default band rules this out.

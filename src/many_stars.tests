@@ -253,7 +253,7 @@ test "a third star shows a wrong-way encoder" with scenarios {
 
     """
   errors = """
-    twostar: line 3: warning: a star misses by 12.1887°, which is over half the tolerance of 0.5000°. An encoder may count the wrong way, so try adding or removing either --reverse-pan or --reverse-tilt
+    twostar: line 3: warning: a star misses by 12.1887°, which is over half the tolerance of 0.5000°. An encoder may count the wrong way, so try adding or removing either --reverse-pan or --reverse-tilt. A slip can look the same, so check on another star, well off the line of the kept ones
 
     """
   expect_night("--counts 10000 --stars 3", input, CommandResult { stdout: output, stderr: errors })

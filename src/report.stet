@@ -158,7 +158,8 @@ pub fn large_miss(names: [Text], alignment: Alignment, suspect: Suspect, toleran
     "{shown(alignment.error().on_sky)}, which is over half the tolerance of {shown(tolerance)}"
   match suspect {
     :wrong_way => "a star misses by {amount}. An encoder may count the wrong way, so try adding or "
-      + "removing either --reverse-pan or --reverse-tilt"
+      + "removing either --reverse-pan or --reverse-tilt. A slip can look the same, so check on "
+      + "another star, well off the line of the kept ones"
     :tilt_zero => "a star misses by {amount}. Check --tilt-zero, since the fitted zero is a full "
       + "{max_tilt_correction}° from it"
     :star(at) => "{names[at]} misses by {amount}. Sight it again, or drop it"
