@@ -43,6 +43,65 @@ test "a slip can look like a wrong-way encoder, so that warning asks for another
   })
 }
 
+test "stars in a line get a warning when an encoder counts the wrong way" with scenarios {
+  input = """
+    star Castor 3578 1766 2027-01-08T02:03Z
+    star Sirius 3977 400 2027-01-08T02:06Z
+    star Kochab 9292 1407 2027-01-08T02:09Z
+    goto Denebola 02:10
+    """
+  output = """
+    Sighted Castor.
+    Aligned on Castor and Sirius.
+      Separation:      catalog 50.0292°, expected 50.2067°, measured 50.1885°
+      Pointing error:  pan 0.0064° (0 counts), tilt 0.0090° (0 counts), on the sky 0.0091°
+      Pan axis:        vertical at 58.2259° north, 25.4635° west
+    Aligned on Castor, Sirius and Kochab.
+      Star misses:     Castor 0.2326°, Sirius 0.2291°, Kochab 0.1957°
+      Tilt zero:       0.0000° (count 0), fitted
+      Pointing error:  pan 0.4914° (14 counts), tilt 0.0800° (2 counts), on the sky 0.2326°
+      Pan axis:        vertical at 58.1683° north, 24.6690° west
+    Denebola at 2027-01-08T02:10:00Z: pan 56.6949° (count 1575), tilt 26.6462° (count 740)
+
+    """
+  errors = """
+    twostar: line 3: warning: an encoder may count the wrong way, since the stars fit both ways: as they are, and with one reversed. Check on another star, well off the line of the kept ones, before adding or removing either --reverse-pan or --reverse-tilt
+
+    """
+  expect_night("--counts 10000 --stars 3", input, CommandResult { stdout: output, stderr: errors })
+}
+
+test "they get it with the encoders right too, since they fit both ways" with scenarios {
+  input = """
+    star Castor 3578 1766 2027-01-08T02:03Z
+    star Sirius 3977 400 2027-01-08T02:06Z
+    star Kochab 9292 1407 2027-01-08T02:09Z
+    goto Denebola 02:10
+    """
+  output = """
+    Sighted Castor.
+    Aligned on Castor and Sirius.
+      Separation:      catalog 50.0292°, expected 50.2067°, measured 50.1885°
+      Pointing error:  pan 0.0064° (0 counts), tilt 0.0090° (0 counts), on the sky 0.0091°
+      Pan axis:        vertical at 51.4983° north, 0.0107° east
+    Aligned on Castor, Sirius and Kochab.
+      Star misses:     Castor 0.0093°, Sirius 0.0091°, Kochab 0.0012°
+      Tilt zero:       359.9994° (count 0), fitted
+      Pointing error:  pan 0.0035° (0 counts), tilt 0.0092° (0 counts), on the sky 0.0093°
+      Pan axis:        vertical at 51.4995° north, 0.0067° east
+    Denebola at 2027-01-08T02:10:00Z: pan 233.0981° (count 6475), tilt 42.2189° (count 1173)
+
+    """
+  errors = """
+    twostar: line 3: warning: an encoder may count the wrong way, since the stars fit both ways: as they are, and with one reversed. Check on another star, well off the line of the kept ones, before adding or removing either --reverse-pan or --reverse-tilt
+
+    """
+  expect_night("--counts 10000 --stars 3 --reverse-pan", input, CommandResult {
+    stdout: output,
+    stderr: errors,
+  })
+}
+
 const counts_per_turn = 360 * counts_per_degree
 
 type Flattening = Int where 1 <= it <= 100
