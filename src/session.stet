@@ -201,6 +201,13 @@ fn accepted(setup: Setup, names: [Text], fitted: Alignment) -> Reply {
       == every miss in fitted.star_misses() { 2 * miss.units <= setup.tolerance.units }
   }
 
+  // Three or more stars never pass in silence if they'd fit with the pan counting the other way.
+  claim if fitted.sightings.size > 2
+      and align(setup.mount.with_pan_reversed(), setup.band, fitted.sightings) returns mirrored
+      and every miss in mirrored.star_misses() { 2 * miss.units <= setup.tolerance.units } {
+    result.warning is not none
+  }
+
   if fitted.sightings is [first, second] {
     separations = Separations.of(setup.mount, first, second)
     mismatch = separations.mismatch_over(setup.tolerance)

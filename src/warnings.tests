@@ -156,3 +156,12 @@ test "whatever the mistake, advice to reverse an encoder asks for another star" 
     }
   })
 }
+
+test "after three or more good sightings, a wrong-way encoder always gets a warning" (night: Night)
+    with scenarios {
+  mistakes = each(Mistakes { is_pan_wrong_way: true }, Mistakes { is_tilt_wrong_way: true })
+  scenarios.run(main.main, autostart: false, () => {
+    warning = night.warning(mistakes) else return
+    expect warning.contains("wrong way")
+  })
+}
