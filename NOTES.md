@@ -27,6 +27,7 @@
 9. A goto with a time of day prints exactly what it would with that moment written in full.
 10. The moment that it's answered for shows the time of day that I typed, at the offset that it goes
     by.
+11. After three or more good sightings, an encoder that counts the wrong way always gets a warning.
 
 ## Other rules
 - The latest `--stars` sightings are kept, accepted or not: from 2 to 12, and 2 by default. One more
@@ -58,10 +59,8 @@
   those three have pan readings at least 60° apart, the short way round and with no rounding. It's
   the best within 10° of `--tilt-zero`, and isn't rounded to a count. Of two that fit equally well,
   it's the one nearer `--tilt-zero`.
-- With three or more there's one warning, the first of these that applies: an encoder may count the
-  wrong way, if the kept stars would get no warning with the pan encoder reversed; check
-  `--tilt-zero`, if the fitted zero's distance from it rounds to 10.0000°; or else the star with the
-  largest printed miss, the oldest on a tie.
+- A warning for three or more stars gives the largest printed miss just when they don't fit. If
+  stars tie for it, the oldest is named. If they fit both ways, the "wrong way" warning says so.
 - The band is 20° to 160°, ends included, and the tolerance is 0.5°. Options change them.
 - A pair's warning compares the measured separation with the catalog's, allowing for the sky's turn
   between the sightings. Both the plain and the allowed-for separation have to be in the band.

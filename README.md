@@ -136,12 +136,13 @@ The tilt zero is *fitted* if some three of the stars would be accepted in all th
 those have pan readings at least 60° apart. It's the best within 10° of `--tilt-zero`, and is used
 for gotos and for what's past the zenith. Otherwise it's *as given*.
 
-If a miss is over half the tolerance, there's one warning, which is the first of these that applies:
-1. An encoder may count the wrong way, as the stars fit with one reversed. It could be either, so
-   try `--reverse-pan` or `--reverse-tilt`, and see which puts the "Pan axis" line where it should
-   be. Either way, check on another star, well off the line of the kept ones.
-2. Check `--tilt-zero`, as the fitted zero is a full 10° from it.
-3. The star that misses most is named. Sight it again, or drop it.
+The stars *fit* if no printed miss is over half the tolerance. A report gets one warning at most,
+which is the first of these that applies:
+1. An encoder may count the wrong way, as the stars would fit with one reversed. It could be either,
+   so try `--reverse-pan` or `--reverse-tilt`, and see which puts the "Pan axis" line where it
+   should be. Either way, check on another star, well off the line of the kept ones.
+2. Check `--tilt-zero`, as the stars don't fit and the fitted zero is a full 10° from it.
+3. The stars don't fit, and the one that misses most is named. Sight it again, or drop it.
 
 The limits are:
 - **The star that's named may not be the bad one, especially among three.** The fit spreads a slip
@@ -150,7 +151,8 @@ The limits are:
 - **A slip can cause the "wrong way" warning, and reversing an encoder then hides it.** The warning
   goes, but gotos can be tens of degrees out. Only another star, well off the line of the kept ones,
   tells the two mistakes apart.
-- **Stars in a line can still hide a wrong-way encoder,** however many there are.
+- **Stars in a line fit both ways,** however many there are. They get the "wrong way" warning even
+  if your encoders are right, until you add a star that's off the line.
 - Stars that are all the same distance from the pan axis, and within 10° of it, may fit two zeros
   equally well. The one nearer `--tilt-zero` is used. The default band rules this out.
 
@@ -186,9 +188,9 @@ Proved about refusals and warnings:
 - The tilt zero is fitted just when some three stars are accepted in all three pairs, and two of them
   have pans at least 60° apart. Otherwise it's as given.
 - An accepted pair gets a warning just when its measured separation is off by more than the
-  tolerance. More stars get one just when a miss is over half the tolerance.
+  tolerance. More stars get one just when they don't fit, or would fit with the pan encoder reversed.
 - The three warnings are tried in the order above. A star that's blamed has the largest miss, and is
-  the oldest on a tie. Telling whether the first two warnings apply is only tested.
+  the oldest on a tie. Telling whether the zero is at its limit is only tested.
 
 Proved about gotos and what's printed:
 - A goto to any kept star, at the time of its sighting, is within the pan and tilt errors of its

@@ -7,15 +7,20 @@ import ./pairing { Band, Sighting }
 // A star is given by its place among the sightings.
 pub type Suspect = wrong_way | tilt_zero | star(Int)
 
-fn fits_well(fitted: Alignment, tolerance: Arc) -> Bool {
+pub fn fits_well(fitted: Alignment, tolerance: Arc) -> Bool {
   claim result == every miss in fitted.star_misses() { miss.units + miss.units <= tolerance.units }
 
   fitted.star_misses().all(miss => 2 * miss.units <= tolerance.units)
 }
 
 // Reversing either encoder gives a mirror image, so this finds a wrong-way tilt encoder too.
-fn fits_well_reversed(mount: Mount, band: Band, sightings: [Sighting], tolerance: Arc) -> Bool {
+pub fn fits_well_reversed(mount: Mount, band: Band, sightings: [Sighting], tolerance: Arc) -> Bool {
   require sightings.size >= 2
+  claim if align(mount.with_pan_reversed(), band, sightings) returns mirrored {
+    result == every miss in mirrored.star_misses() { 2 * miss.units <= tolerance.units }
+  } else {
+    not result
+  }
 
   reversed = align(mount.with_pan_reversed(), band, sightings) catch _ { return false }
   fits_well(reversed, tolerance)
@@ -31,7 +36,8 @@ fn is_zero_at_limit(fitted: Alignment) -> Bool {
 pub fn suspect(mount: Mount, band: Band, fitted: Alignment, tolerance: Arc) -> Suspect? {
   spec misses = fitted.star_misses()
   spec is_mirrored = fits_well_reversed(mount, band, fitted.sightings, tolerance)
-  claim (result is not none) == any miss in misses { 2 * miss.units > tolerance.units }
+  claim (result is not none)
+    == (is_mirrored or any miss in misses { 2 * miss.units > tolerance.units })
   claim if result is some(blamed) {
     match blamed {
       :wrong_way => is_mirrored
@@ -45,8 +51,9 @@ pub fn suspect(mount: Mount, band: Band, fitted: Alignment, tolerance: Arc) -> S
     }
   }
 
-  if fits_well(fitted, tolerance) { return none }
+  // Stars that are almost in a line fit both ways, so a good fit doesn't clear the encoders.
   if fits_well_reversed(mount, band, fitted.sightings, tolerance) { return :wrong_way }
+  if fits_well(fitted, tolerance) { return none }
   if is_zero_at_limit(fitted) { return :tilt_zero }
   :star(fitted.star_misses().find_max_by(miss => miss) else never)
 }

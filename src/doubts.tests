@@ -36,8 +36,13 @@ fn spread(pan_sign: F64 = 1.0, tilt_sign: F64 = 1.0, tilt_off: F64 = 0.0) -> Lis
 test "a miss has to be over half the tolerance" {
   // The middle star is 0.3° out along the line, so it misses by 0.2° and the others by 0.1°.
   stars = [sighting(0, 0, 0.0, 0.0), sighting(25, 0, -25.3, 0.0), sighting(50, 0, -50.0, 0.0)]
-  expect suspect_among(stars, 0.4) is none
+  expect suspect_among(stars, 0.4) == :wrong_way  // They fit, and so does their mirror image.
   expect suspect_among(stars, 0.3999) == :star(1)
+
+  // A fourth star, off the line, rules the mirror image out.
+  four = stars[..] + [sighting(25, 40, -25.1, 40.0)]
+  expect suspect_among(four, 0.4) is none
+  expect suspect_among(four, 0.3999) == :star(1)
 }
 
 test "of stars that miss equally, the oldest is named" {
@@ -66,7 +71,8 @@ test "the zero is blamed if it's a full 10° out, and only if a miss is too larg
   expect suspect_among(spread(tilt_off: sign * 12.0)) == :tilt_zero
 }
 
-test "stars in a line hide a wrong-way encoder" {
-  stars = [0, 50, 100].map(along => sighting(along, 0, F64(along), 0.0))
-  expect suspect_among(stars) is none
+test "stars in a line fit both ways, so they get the warning whichever way pan counts" {
+  sign = each(-1.0, 1.0)
+  stars = [0, 50, 100].map(along => sighting(along, 0, sign * F64(along), 0.0))
+  expect suspect_among(stars) == :wrong_way
 }

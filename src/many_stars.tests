@@ -336,6 +336,41 @@ fn last_report(result: CommandResult, stars: Int, gotos: Int) -> (List<Text>, Li
   (lines, complaints.map(line => "{line}"))
 }
 
+// Whether no miss in the report is over half the tolerance, which is in steps.
+fn fits(report: [Text], tolerance: Int) -> Bool {
+  transcript.listed_steps(report[1]).all(miss => 2 * miss <= tolerance)
+}
+
+// Works out which warning is due from the printed figures alone. `mirrored` is the report with the
+// pan encoder reversed, and `given_zero` and `tolerance` are in steps.
+fn expect_due_warning(
+  complaints: [Text],
+  report: [Text],
+  mirrored: [Text],
+  given_zero: Int,
+  tolerance: Int,
+) {
+  zero = transcript.axis(report[2], "Tilt zero:      ")
+  from_given = zero.miss(given_zero, 360 * transcript.steps_per_degree).steps
+  rules = [
+    (fits(mirrored, tolerance), "wrong way"),
+    (from_given == 100_000 and not fits(report, tolerance), "--tilt-zero"),
+    (not fits(report, tolerance), "Sight it again"),
+  ]
+  (_, due) = rules.first_where(rule => rule.0) else {
+    expect complaints.is_empty()
+    return
+  }
+
+  expect complaints.size == 1
+  for (_, words) in rules { expect complaints[0].contains(words) == (words == due) }
+  if fits(report, tolerance) {
+    expect not complaints[0].contains("miss")
+  } else {
+    expect transcript.steps(complaints[0], "misses by") == transcript.steps(report[3], "on the sky")
+  }
+}
+
 fn printed_counts(line: Str) -> Readings {
   Readings { pan: transcript.axis(line, "pan").count, tilt: transcript.axis(line, "tilt").count }
 }
@@ -382,13 +417,16 @@ test "after good sightings, gotos point at the object even with the zero 10° ou
   input += object.line(date)
   turn = 360 * counts_per_degree
   true_zero = truth.tilt_at_level * counts_per_degree
-  var command = "align --stars 12 --mount equatorial --counts {turn}"
-  command += " --tilt-zero {(true_zero + zero_error).floor_mod(turn)}"
-  if truth.reverses_pan { command += " --reverse-pan" }
+  given_zero = (true_zero + zero_error).floor_mod(turn)
+  var command = "align --stars 12 --mount equatorial --counts {turn} --tilt-zero {given_zero}"
   if truth.reverses_tilt { command += " --reverse-tilt" }
+  reversed = "{command} --reverse-pan"
+  (right, wrong) = if truth.reverses_pan { (reversed, command) } else { (command, reversed) }
   scenarios.run(main.main, autostart: false, () => {
-    (lines, complaints) = last_report(run_command(command, input: input), stars.size, gotos: 1)
-    expect complaints.is_empty() and lines[2].ends_with(", fitted")
+    (lines, complaints) = last_report(run_command(right, input: input), stars.size, gotos: 1)
+    (mirrored, _) = last_report(run_command(wrong, input: input), stars.size, gotos: 1)
+    expect fits(lines, tolerance: 5000) and lines[2].ends_with(", fitted")
+    expect_due_warning(complaints, lines, mirrored, given_zero, tolerance: 5000)
     expect transcript.axis(lines[2], "Tilt zero:      ").miss(true_zero, turn).steps < 10
     for goto in lines[5..] {
       expect truth.miss(printed_counts(goto), object, date) < 0.001
@@ -413,9 +451,10 @@ test "however bad the sightings, the printed figures keep the rules" (
   if stars.size < 3 { return }
   input = stars.map(((target, readings)) => target.line(date, readings)).join("")
     + stars.map(((target, _)) => target.line(date)).join("")
-  options = "--counts {pan_turn} --tilt-counts {tilt_turn} --tolerance {tolerance}"
+  command = "align --stars 12 --mount equatorial --tolerance {tolerance}"
+    + " --counts {pan_turn} --tilt-counts {tilt_turn}"
   scenarios.run(main.main, autostart: false, () => {
-    result = run_command("align --stars 12 --mount equatorial {options}", input: input)
+    result = run_command(command, input: input)
     (lines, complaints) = last_report(result, stars.size, gotos: stars.size)
     if complaints.any(line => line.contains("no two of")) {
       expect result.exit_code == 1 and result.stderr.count("a goto needs") == stars.size
@@ -454,9 +493,9 @@ test "however bad the sightings, the printed figures keep the rules" (
       expect (F64(misses[at]) / 10_000.0 - apart).abs() < 0.0003  // Four figures are rounded.
     }
 
-    largest = transcript.steps(lines[3], "on the sky")
-    expect misses.max() == largest
-    expect complaints.map(line => transcript.steps(line, "misses by"))
-      == if 2 * largest > tolerance * transcript.steps_per_degree { [largest] } else { [] }
+    expect misses.max() == transcript.steps(lines[3], "on the sky")
+    reversed = run_command("{command} --reverse-pan", input: input)
+    (mirrored, _) = last_report(reversed, stars.size, gotos: stars.size)
+    expect_due_warning(complaints, lines, mirrored, 0, tolerance * transcript.steps_per_degree)
   })
 }

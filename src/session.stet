@@ -187,18 +187,19 @@ fn accepted(setup: Setup, names: [Text], fitted: Alignment) -> Reply {
   } else {
     result.text == report.aligned_on_many(names, fitted, setup.kind)
       and result.warning == doubts.suspect(setup.mount, setup.band, fitted, setup.tolerance)
-        .map(suspect => report.large_miss(names, fitted, suspect, setup.tolerance))
+        .map(suspect => report.doubt(names, fitted, suspect, setup.tolerance))
   }
 
   // A pair gets a warning just when its measured separation is off by more than the tolerance, and
-  // more stars get one just when a miss is over half of it.
+  // more stars get one just when a miss is over half of it or they'd fit with an encoder reversed.
   claim if fitted.sightings is [first, second] {
     spec apart = Separations.of(setup.mount, first, second)
     (result.warning is none)
       == (apart.expected - setup.tolerance <= apart.measured <= apart.expected + setup.tolerance)
   } else {
     (result.warning is none)
-      == every miss in fitted.star_misses() { 2 * miss.units <= setup.tolerance.units }
+      == (not doubts.fits_well_reversed(setup.mount, setup.band, fitted.sightings, setup.tolerance)
+        and every miss in fitted.star_misses() { 2 * miss.units <= setup.tolerance.units })
   }
 
   // Three or more stars never pass in silence if they'd fit with the pan counting the other way.
@@ -220,7 +221,7 @@ fn accepted(setup: Setup, names: [Text], fitted: Alignment) -> Reply {
   suspect = doubts.suspect(setup.mount, setup.band, fitted, setup.tolerance)
   Reply {
     text: report.aligned_on_many(names, fitted, setup.kind),
-    warning: suspect.map(blamed => report.large_miss(names, fitted, blamed, setup.tolerance)),
+    warning: suspect.map(blamed => report.doubt(names, fitted, blamed, setup.tolerance)),
   }
 }
 
