@@ -102,6 +102,53 @@ test "they get it with the encoders right too, since they fit both ways" with sc
   })
 }
 
+test "a zero that stops at its limit gets a warning, though the stars fit" with scenarios {
+  input = """
+    star Capella 1054 1586 2027-01-08T00:41Z
+    star Alphard 9337 64 2027-01-08T00:44Z
+    star Bellatrix 1041 485 2027-01-08T00:47Z
+    star Sirius 507 9842 2027-01-08T00:50Z
+    star Aldebaran 1423 768 2027-01-08T00:53Z
+    goto Dubhe 00:56
+    """
+  output = """
+    Sighted Capella.
+    Aligned on Capella and Alphard.
+      Separation:      catalog 78.0864°, expected 77.6195°, measured 73.1331°
+      Pointing error:  pan 3.8884° (108 counts), tilt 1.9426° (54 counts), on the sky 2.2432°
+      Pan axis:        12.6623° from the north celestial pole
+    Aligned on Capella, Alphard and Bellatrix.
+      Star misses:     Capella 0.2171°, Alphard 0.1677°, Bellatrix 0.1128°
+      Tilt zero:       10.0000° (count 278), fitted
+      Pointing error:  pan 0.3115° (9 counts), tilt 0.1633° (5 counts), on the sky 0.2171°
+      Pan axis:        1.2026° from the north celestial pole
+    Aligned on Capella, Alphard, Bellatrix and Sirius.
+      Star misses:     Capella 0.2069°, Alphard 0.2218°, Bellatrix 0.0692°, Sirius 0.1271°
+      Tilt zero:       10.0000° (count 278), fitted
+      Pointing error:  pan 0.3031° (8 counts), tilt 0.2217° (6 counts), on the sky 0.2218°
+      Pan axis:        1.1559° from the north celestial pole
+    Aligned on Capella, Alphard, Bellatrix, Sirius and Aldebaran.
+      Star misses:     Capella 0.1724°, Alphard 0.2396°, Bellatrix 0.0999°, Sirius 0.1452°, Aldebaran 0.1082°
+      Tilt zero:       10.0000° (count 278), fitted
+      Pointing error:  pan 0.2431° (7 counts), tilt 0.2395° (7 counts), on the sky 0.2396°
+      Pan axis:        1.1745° from the north celestial pole
+    Dubhe at 2027-01-08T00:56:00Z: pan 312.8857° (count 8691), tilt 72.0755° (count 2002)
+      or flipped: pan 132.8857° (count 3691), tilt 127.9245° (count 3553)
+
+    """
+  errors = """
+    twostar: line 2: warning: the measured separation is off by 4.4864°, and the tolerance is 0.5000°. Check the stars, the readings and the times
+    twostar: line 3: warning: check --tilt-zero, since the fitted zero is a full 10° from it
+    twostar: line 4: warning: check --tilt-zero, since the fitted zero is a full 10° from it
+    twostar: line 5: warning: check --tilt-zero, since the fitted zero is a full 10° from it
+
+    """
+  expect_night("--counts 10000 --mount equatorial --stars 5", input, CommandResult {
+    stdout: output,
+    stderr: errors,
+  })
+}
+
 const counts_per_turn = 360 * counts_per_degree
 
 type Flattening = Int where 1 <= it <= 100
