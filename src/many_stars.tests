@@ -354,7 +354,7 @@ fn expect_due_warning(
   from_given = zero.miss(given_zero, 360 * transcript.steps_per_degree).steps
   rules = [
     (fits(mirrored, tolerance), "wrong way"),
-    (from_given == 100_000 and not fits(report, tolerance), "--tilt-zero"),
+    (from_given == 100_000, "--tilt-zero"),
     (not fits(report, tolerance), "Sight it again"),
   ]
   (_, due) = rules.first_where(rule => rule.0) else {

@@ -209,6 +209,13 @@ fn accepted(setup: Setup, names: [Text], fitted: Alignment) -> Reply {
     result.warning is not none
   }
 
+  // Nor does a fitted zero that's as far from the given one as it may go.
+  claim if fitted.sightings.size > 2
+      and fitted.is_zero_fitted
+      and degrees.from_radians(fitted.mount.tilt.correction).units is -100_000 | 100_000 {
+    result.warning is not none
+  }
+
   if fitted.sightings is [first, second] {
     separations = Separations.of(setup.mount, first, second)
     mismatch = separations.mismatch_over(setup.tolerance)
