@@ -28,6 +28,7 @@
 10. The moment that it's answered for shows the time of day that I typed, at the offset that it goes
     by.
 11. After three or more good sightings, an encoder that counts the wrong way always gets a warning.
+12. I'm always warned when the fitted zero is at its limit.
 
 ## Other rules
 - The latest `--stars` sightings are kept, accepted or not: from 2 to 12, and 2 by default. One more

@@ -141,7 +141,7 @@ which is the first of these that applies:
 1. An encoder may count the wrong way, as the stars would fit with one reversed. It could be either,
    so try `--reverse-pan` or `--reverse-tilt`, and see which puts the "Pan axis" line where it
    should be. Either way, check on another star, well off the line of the kept ones.
-2. Check `--tilt-zero`, as the stars don't fit and the fitted zero is a full 10° from it.
+2. Check `--tilt-zero`, as the fitted zero's distance from it rounds to 10.0000°, even if they fit.
 3. The stars don't fit, and the one that misses most is named. Sight it again, or drop it.
 
 The limits are:
@@ -188,9 +188,10 @@ Proved about refusals and warnings:
 - The tilt zero is fitted just when some three stars are accepted in all three pairs, and two of them
   have pans at least 60° apart. Otherwise it's as given.
 - An accepted pair gets a warning just when its measured separation is off by more than the
-  tolerance. More stars get one just when they don't fit, or would fit with the pan encoder reversed.
+  tolerance. More stars get one just when they don't fit, they would fit with the pan encoder
+  reversed, or the fitted zero is at its limit.
 - The three warnings are tried in the order above. A star that's blamed has the largest miss, and is
-  the oldest on a tie. Telling whether the zero is at its limit is only tested.
+  the oldest on a tie.
 
 Proved about gotos and what's printed:
 - A goto to any kept star, at the time of its sighting, is within the pan and tilt errors of its

@@ -27,7 +27,7 @@ pub fn fits_well_reversed(mount: Mount, band: Band, sightings: [Sighting], toler
 }
 
 // This compares a rounded angle, so that it agrees with the zero that's printed.
-fn is_zero_at_limit(fitted: Alignment) -> Bool {
+pub fn is_zero_at_limit(fitted: Alignment) -> Bool {
   fitted.is_zero_fitted
     and degrees.from_radians(fitted.mount.tilt.correction).abs() == max_tilt_correction
 }
@@ -37,7 +37,9 @@ pub fn suspect(mount: Mount, band: Band, fitted: Alignment, tolerance: Arc) -> S
   spec misses = fitted.star_misses()
   spec is_mirrored = fits_well_reversed(mount, band, fitted.sightings, tolerance)
   claim (result is not none)
-    == (is_mirrored or any miss in misses { 2 * miss.units > tolerance.units })
+    == (is_mirrored
+      or is_zero_at_limit(fitted)
+      or any miss in misses { 2 * miss.units > tolerance.units })
   claim if result is some(blamed) {
     match blamed {
       :wrong_way => is_mirrored
@@ -53,7 +55,7 @@ pub fn suspect(mount: Mount, band: Band, fitted: Alignment, tolerance: Arc) -> S
 
   // Stars that are almost in a line fit both ways, so a good fit doesn't clear the encoders.
   if fits_well_reversed(mount, band, fitted.sightings, tolerance) { return :wrong_way }
-  if fits_well(fitted, tolerance) { return none }
   if is_zero_at_limit(fitted) { return :tilt_zero }
+  if fits_well(fitted, tolerance) { return none }
   :star(fitted.star_misses().find_max_by(miss => miss) else never)
 }

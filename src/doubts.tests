@@ -65,10 +65,14 @@ test "a wrong way isn't blamed if reversing would still get a warning" {
   expect suspect_among(spread(pan_sign: -1.0, tilt_off: 15.0)) is some(:tilt_zero | :star(_))
 }
 
-test "the zero is blamed if it's a full 10° out, and only if a miss is too large" {
+test "the zero is blamed if it's a full 10° out, whether or not a miss is too large" {
   sign = each(-1.0, 1.0)
-  expect suspect_among(spread(tilt_off: sign * each(9.0, 10.0, 10.1))) is none
-  expect suspect_among(spread(tilt_off: sign * 12.0)) == :tilt_zero
+  expect suspect_among(spread(tilt_off: sign * each(9.0, 9.9999))) is none
+  expect suspect_among(spread(tilt_off: sign * each(10.0, 10.1, 12.0))) == :tilt_zero
+}
+
+test "a wrong way is blamed before a zero that's at its limit" {
+  expect suspect_among(spread(tilt_off: 12.0), tolerance: 180) == :wrong_way
 }
 
 test "stars in a line fit both ways, so they get the warning whichever way pan counts" {

@@ -158,14 +158,15 @@ pub fn doubt(names: [Text], alignment: Alignment, suspect: Suspect, tolerance: A
     "{shown(alignment.error().on_sky)}, which is over half the tolerance of {shown(tolerance)}"
   reversing = "adding or removing either --reverse-pan or --reverse-tilt"
   another_star = "another star, well off the line of the kept ones"
+  at_limit = "the fitted zero is a full {max_tilt_correction}° from it"
   fits = doubts.fits_well(alignment, tolerance)
   match suspect {
     :wrong_way if fits => "an encoder may count the wrong way, since the stars fit both ways: as "
       + "they are, and with one reversed. Check on {another_star}, before {reversing}"
     :wrong_way => "a star misses by {amount}. An encoder may count the wrong way, so try "
       + "{reversing}. A slip can look the same, so check on {another_star}"
-    :tilt_zero => "a star misses by {amount}. Check --tilt-zero, since the fitted zero is a full "
-      + "{max_tilt_correction}° from it"
+    :tilt_zero if fits => "check --tilt-zero, since {at_limit}"
+    :tilt_zero => "a star misses by {amount}. Check --tilt-zero, since {at_limit}"
     :star(at) => "{names[at]} misses by {amount}. Sight it again, or drop it"
   }
 }

@@ -191,7 +191,8 @@ fn accepted(setup: Setup, names: [Text], fitted: Alignment) -> Reply {
   }
 
   // A pair gets a warning just when its measured separation is off by more than the tolerance, and
-  // more stars get one just when a miss is over half of it or they'd fit with an encoder reversed.
+  // more stars get one just when they'd fit with an encoder reversed, the zero is at its limit, or
+  // a miss is over half the tolerance.
   claim if fitted.sightings is [first, second] {
     spec apart = Separations.of(setup.mount, first, second)
     (result.warning is none)
@@ -199,6 +200,7 @@ fn accepted(setup: Setup, names: [Text], fitted: Alignment) -> Reply {
   } else {
     (result.warning is none)
       == (not doubts.fits_well_reversed(setup.mount, setup.band, fitted.sightings, setup.tolerance)
+        and not doubts.is_zero_at_limit(fitted)
         and every miss in fitted.star_misses() { 2 * miss.units <= setup.tolerance.units })
   }
 
