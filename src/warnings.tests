@@ -149,6 +149,91 @@ test "a zero that stops at its limit gets a warning, though the stars fit" with 
   })
 }
 
+test "a time that's an hour late puts an equatorial mount's axis far from the pole" with scenarios {
+  input = """
+    star Canopus 1808 8536 2027-01-08T03:35Z
+    star Adhara 1585 9194 2027-01-08T04:38Z
+    goto Spica 03:50
+    """
+  output = """
+    Sighted Canopus.
+    Aligned on Canopus and Adhara.
+      Separation:      catalog 24.5716°, expected 24.2590°, measured 24.4180°
+      Pointing error:  pan 0.0387° (1 count), tilt 0.0778° (2 counts), on the sky 0.0795°
+      Pan axis:        19.3666° from the north celestial pole
+    Spica at 2027-01-08T03:50:00Z: pan 294.3089° (count 8175), tilt 331.2555° (count 9202)
+      or flipped: pan 114.3089° (count 3175), tilt 208.7445° (count 5798)
+
+    """
+  errors = """
+    twostar: line 2: warning: the pan axis is over 10° from the north celestial pole. Check the times, the encoders' directions and how the mount stands
+
+    """
+  expect_night("--counts 10000 --mount equatorial", input, CommandResult {
+    stdout: output,
+    stderr: errors,
+  })
+}
+
+test "an axis that's nearer the south pole gets that warning too" with scenarios {
+  input = """
+    star Rigel 223 9765 2027-01-08T12:00:00Z
+    star Regulus 2247 307 2027-01-08T12:03:00Z
+    goto Canopus 12:10
+    """
+  output = """
+    Sighted Rigel.
+    Aligned on Rigel and Regulus.
+      Separation:      catalog 75.7534°, expected 75.0329°, measured 75.0588°
+      Pointing error:  pan 0.0129° (0 counts), tilt 0.0031° (0 counts), on the sky 0.0130°
+      Pan axis:        32.9537° from the south celestial pole
+    Canopus at 2027-01-08T12:10:00Z: pan 353.6674° (count 9824), tilt 35.6216° (count 989)
+      or flipped: pan 173.6674° (count 4824), tilt 144.3784° (count 4011)
+
+    """
+  errors = """
+    twostar: line 2: warning: the pan axis is over 10° from the north celestial pole. Check the times, the encoders' directions and how the mount stands
+
+    """
+  expect_night("--counts 10000 --mount equatorial", input, CommandResult {
+    stdout: output,
+    stderr: errors,
+  })
+}
+
+test "three stars that fit get the warning about the pole too" with scenarios {
+  input = """
+    star Capella 9503 1148 2027-01-08T12:00:00Z
+    star Rigel 9843 9675 2027-01-08T12:03:00Z
+    star Regulus 7776 37 2027-01-08T12:06:00Z
+    goto Procyon 12:10
+    """
+  output = """
+    Sighted Capella.
+    Aligned on Capella and Rigel.
+      Separation:      catalog 54.2019°, expected 54.2140°, measured 54.2176°
+      Pointing error:  pan 0.0006° (0 counts), tilt 0.0018° (0 counts), on the sky 0.0018°
+      Pan axis:        10.5196° from the north celestial pole
+    Aligned on Capella, Rigel and Regulus.
+      Star misses:     Capella 0.0025°, Rigel 0.0032°, Regulus 0.0037°
+      Tilt zero:       0.0055° (count 0), fitted
+      Pointing error:  pan 0.0037° (0 counts), tilt 0.0020° (0 counts), on the sky 0.0037°
+      Pan axis:        10.5234° from the north celestial pole
+    Procyon at 2027-01-08T12:10:00Z: pan 318.0484° (count 8835), tilt 356.5452° (count 9904)
+      or flipped: pan 138.0484° (count 3835), tilt 183.4659° (count 5096)
+
+    """
+  errors = """
+    twostar: line 2: warning: the pan axis is over 10° from the north celestial pole. Check the times, the encoders' directions and how the mount stands
+    twostar: line 3: warning: the pan axis is over 10° from the north celestial pole. Check the times, the encoders' directions and how the mount stands
+
+    """
+  expect_night("--counts 10000 --mount equatorial --stars 3", input, CommandResult {
+    stdout: output,
+    stderr: errors,
+  })
+}
+
 const counts_per_turn = 360 * counts_per_degree
 
 type Flattening = Int where 1 <= it <= 100
