@@ -10,6 +10,9 @@ pub type AxisAngle = Degrees where 0 <= it < 360
 // The angle between two directions, or between two positions of an axis.
 pub type Arc = Degrees where 0 <= it <= 180
 
+// How far a direction is north of the equator.
+pub type Latitude = Degrees where -90 <= it <= 90
+
 // A full turn, in the smallest steps of Degrees.
 pub const steps_per_turn = 3_600_000
 
@@ -25,6 +28,10 @@ pub fn axis_angle(radians: F64) -> AxisAngle {
 
 pub fn arc(radians: F64) -> Arc {
   Arc.of(from_radians(radians)) else panic("two directions are at most half a turn apart")
+}
+
+pub fn latitude(radians: F64) -> Latitude {
+  Latitude.of(from_radians(radians)) else panic("no direction is past a pole")
 }
 
 test "an axis angle is rounded, and then wrapped into one turn" {

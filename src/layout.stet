@@ -1,7 +1,7 @@
 // Which figure goes where in the printed text. These are only for claims, and they share no code
 // with src/report.stet, which is proved to follow them.
 import ./alignment { PointingError }
-import ./degrees { Degrees }
+import ./degrees { Degrees, Latitude }
 import ./encoder { Miss, Setting }
 import ./mount { Pose }
 import ./pairing { Separations }
@@ -31,4 +31,12 @@ pub spec fn error(pointing: PointingError) -> Text {
 pub spec fn separations(apart: Separations) -> Text {
   "catalog {angle(apart.catalog)}, expected {angle(apart.expected)}, "
     + "measured {angle(apart.measured)}"
+}
+
+pub spec fn from_pole(latitude: Latitude) -> Text {
+  if latitude >= 0 {
+    "{angle(90 - latitude)} from the north celestial pole"
+  } else {
+    "{angle(90 + latitude)} from the south celestial pole"
+  }
 }

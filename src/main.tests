@@ -494,6 +494,9 @@ test "however bad the sightings, the printed figures keep the rules" (
     expect (2 * transcript.steps(lines[2], "on the sky") - off).abs() <= 2
     if off > tolerance * transcript.steps_per_degree {
       expect transcript.steps(result.stderr, "is off by") == off
+      expect result.stderr.lines().size == 1 and not result.stderr.contains("pole")
+    } else if transcript.is_off_pole(lines[3]) {
+      expect result.stderr.lines().size == 1 and result.stderr.contains("pole")
     } else {
       expect result.stderr == ""
     }

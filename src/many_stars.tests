@@ -356,6 +356,7 @@ fn expect_due_warning(
     (fits(mirrored, tolerance), "wrong way"),
     (from_given == 100_000, "--tilt-zero"),
     (not fits(report, tolerance), "Sight it again"),
+    (transcript.is_off_pole(report[4]), "pole"),
   ]
   (_, due) = rules.first_where(rule => rule.0) else {
     expect complaints.is_empty()

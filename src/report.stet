@@ -32,7 +32,11 @@ fn pose_text(pose: Pose) -> Text {
 // An encoder that counts the wrong way fits two stars just as well, as a mirror image. This line
 // shows that, unless the mirror leaves the pan axis where it was.
 fn pan_axis_text(axis: Direction, kind: MountKind) -> Text {
-  latitude = degrees.from_radians(sky.latitude(axis))
+  claim if kind is :equatorial {
+    result == layout.from_pole(degrees.latitude(sky.latitude(axis)))
+  }
+
+  latitude = degrees.latitude(sky.latitude(axis))
   longitude = degrees.from_radians(sky.longitude(axis))
   hemisphere = if latitude < 0 { "south" } else { "north" }
   side = if longitude < 0 { "west" } else { "east" }

@@ -3,6 +3,7 @@ import ./alignment { Alignment, align }
 import ./degrees { Arc }
 import ./doubts
 import ./kept { Kept, Sighted, StarLimit }
+import ./layout
 import ./mount { Mount }
 import ./pairing { Band, Separations, Sighting }
 import ./report { MountKind }
@@ -216,6 +217,14 @@ fn accepted(setup: Setup, names: [Text], fitted: Alignment) -> Reply {
       and fitted.is_zero_fitted
       and degrees.from_radians(fitted.mount.tilt.correction).units is -100_000 | 100_000 {
     result.warning is not none
+  }
+
+  // An equatorial mount's report has a warning, or else ends with an axis that's near the north
+  // pole.
+  claim if setup.kind is :equatorial and result.warning is none {
+    spec from_pole = 90 - degrees.latitude(sky.latitude(fitted.pan_axis()))
+    from_pole <= 10
+      and result.text.ends_with("{layout.angle(from_pole)} from the north celestial pole\n")
   }
 
   if fitted.sightings is [first, second] {

@@ -31,6 +31,12 @@ pub fn axis(line: Str, name: Str) -> Figures {
   Figures { steps: steps(line, name), count }
 }
 
+// Whether an equatorial mount's "Pan axis" line names the south pole, or is over 10° from the
+// north.
+pub fn is_off_pole(line: Str) -> Bool {
+  line.contains("south") or steps(line, "Pan axis:       ") > 10 * steps_per_degree
+}
+
 fn short_way(difference: Int, circumference: Int) -> Int {
   min(difference.floor_mod(circumference), (-difference).floor_mod(circumference))
 }
