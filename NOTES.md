@@ -29,6 +29,7 @@
     by.
 11. After three or more good sightings, an encoder that counts the wrong way always gets a warning.
 12. I'm always warned when the fitted zero is at its limit.
+13. I'm always warned when an equatorial mount's printed pan axis is over 10° from the north pole.
 
 ## Other rules
 - The latest `--stars` sightings are kept, accepted or not: from 2 to 12, and 2 by default. One more
@@ -67,7 +68,8 @@
   between the sightings. Both the plain and the allowed-for separation have to be in the band.
 - The error is reported for each axis and on the sky, and rule 4 is about the figures for the axes.
   A star by the pan axis may have a large pan error, up to 180°, even if it's sighted perfectly.
-- A pair that could hide a wrong-way encoder gets no warning. README.md says to try a third star.
+- A pair gets no warning just because it could hide a wrong-way encoder. README.md says to try a
+  third star.
 - A pair whose readings are the same direction or opposite ones is refused, since they fix no
   rotation. Any other measured separation gets at most a warning.
 - A pair's mismatch is shared equally between its two stars.

@@ -73,6 +73,10 @@ The "Pan axis" line often shows that mistake too. It should be near where you ar
 right regardless if the two stars line up with the pan axis, as Polaris and any other star do on an
 equatorial mount, or if both have a tilt of almost 0.
 
+With `--mount equatorial`, there's a warning if that line shows over 10.0000° from the north pole,
+or names the south one. Check the times, the encoders' directions and how the mount stands. A report
+gets one warning at most, and a pair's separation comes before this one.
+
 It exits with 0 if it answered every line and ended up aligned, even with a warning, a correction or
 a drop. It exits with 1 if a line or the stars were refused (even if you then corrected them) or
 fewer than two were left, 2 for a bad option or unreadable input, and 3 if an answer, a warning or a
@@ -143,6 +147,7 @@ which is the first of these that applies:
    should be. Either way, check on another star, well off the line of the kept ones.
 2. Check `--tilt-zero`, as the fitted zero's distance from it rounds to 10.0000°, even if they fit.
 3. The stars don't fit, and the one that misses most is named. Sight it again, or drop it.
+4. An equatorial mount's pan axis is over 10° from the north pole.
 
 The limits are:
 - **The star that's named may not be the bad one, especially among three.** The fit spreads a slip
@@ -187,11 +192,13 @@ Proved about refusals and warnings:
   would be.
 - The tilt zero is fitted just when some three stars are accepted in all three pairs, and two of them
   have pans at least 60° apart. Otherwise it's as given.
-- An accepted pair gets a warning just when its measured separation is off by more than the
-  tolerance. More stars get one just when they don't fit, they would fit with the pan encoder
-  reversed, or the fitted zero is at its limit.
-- The three warnings are tried in the order above. A star that's blamed has the largest miss, and is
-  the oldest on a tie.
+- An equatorial mount's report always has a warning if its "Pan axis" line is over 10° from the
+  north pole, or names the south one.
+- Apart from that, an accepted pair gets a warning just when its measured separation is off by more
+  than the tolerance. More stars get one just when they don't fit, they would fit with the pan
+  encoder reversed, or the fitted zero is at its limit.
+- The warnings are tried in the order above. A star that's blamed has the largest miss, and is the
+  oldest on a tie.
 
 Proved about gotos and what's printed:
 - A goto to any kept star, at the time of its sighting, is within the pan and tilt errors of its

@@ -1,8 +1,12 @@
-// Decides whether an alignment on three or more stars gets a warning, and what to blame.
+// Decides whether an alignment gets a warning, and what to blame.
 import ./alignment { Alignment, align, max_tilt_correction }
 import ./degrees { Arc }
 import ./mount { Mount }
 import ./pairing { Band, Sighting }
+import ./sky
+
+// How far an equatorial mount's pan axis may be from the north pole, in degrees.
+pub const max_from_pole = 10
 
 // A star is given by its place among the sightings.
 pub type Suspect = wrong_way | tilt_zero | star(Int)
@@ -32,7 +36,13 @@ pub fn is_zero_at_limit(fitted: Alignment) -> Bool {
     and degrees.from_radians(fitted.mount.tilt.correction).abs() == max_tilt_correction
 }
 
-// Returns none if there's no warning. `mount` is as the user described it.
+// This compares a rounded angle too, so that it agrees with the "Pan axis" line.
+pub fn is_off_pole(fitted: Alignment) -> Bool {
+  90 - degrees.latitude(sky.latitude(fitted.pan_axis())) > max_from_pole
+}
+
+// This is for three or more stars, and returns none if they cast no doubt. `mount` is as the user
+// described it.
 pub fn suspect(mount: Mount, band: Band, fitted: Alignment, tolerance: Arc) -> Suspect? {
   spec misses = fitted.star_misses()
   spec is_mirrored = fits_well_reversed(mount, band, fitted.sightings, tolerance)

@@ -2,7 +2,7 @@
 import time
 import ./alignment { Alignment, PointingError, max_tilt_correction }
 import ./degrees { Arc, Degrees }
-import ./doubts { Suspect }
+import ./doubts { Suspect, max_from_pole }
 import ./encoder { Miss, Setting }
 import ./layout
 import ./mount { Pose }
@@ -173,6 +173,11 @@ pub fn doubt(names: [Text], alignment: Alignment, suspect: Suspect, tolerance: A
     :tilt_zero => "a star misses by {amount}. Check --tilt-zero, since {at_limit}"
     :star(at) => "{names[at]} misses by {amount}. Sight it again, or drop it"
   }
+}
+
+pub fn off_pole() -> Text {
+  "the pan axis is over {max_from_pole}° from the north celestial pole. "
+    + "Check the times, the encoders' directions and how the mount stands"
 }
 
 // `reason` is about the latest two stars.

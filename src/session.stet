@@ -176,32 +176,50 @@ fn judge(setup: Setup, stars: [Sighted]) -> Verdict {
   Verdict { reply: accepted(setup, names, fitted), alignment: fitted }
 }
 
-// Returns the report on stars that were accepted, and any warning.
+// An altazimuth mount's axis may point anywhere, since the user's location isn't known.
+fn pole_warning(kind: MountKind, fitted: Alignment) -> Text? {
+  if kind is :equatorial and doubts.is_off_pole(fitted) { report.off_pole() } else { none }
+}
+
+// Returns the report on stars that were accepted, and the first warning that applies.
 fn accepted(setup: Setup, names: [Text], fitted: Alignment) -> Reply {
   require names.size == fitted.sightings.size
+  spec from_pole = 90 - degrees.latitude(sky.latitude(fitted.pan_axis()))
+  spec is_off_pole = setup.kind is :equatorial and from_pole > 10
   claim result.refusal is none
   claim if fitted.sightings is [first, second] {
     spec apart = Separations.of(setup.mount, first, second)
     result.text == report.aligned(report.listed(names), fitted, apart, setup.kind)
-      and result.warning == apart.mismatch_over(setup.tolerance)
-        .map(amount => report.mismatch(amount, setup.tolerance))
+      and result.warning
+        == if apart.mismatch_over(setup.tolerance) is some(amount) {
+          report.mismatch(amount, setup.tolerance)
+        } else {
+          pole_warning(setup.kind, fitted)
+        }
   } else {
+    spec suspect = doubts.suspect(setup.mount, setup.band, fitted, setup.tolerance)
     result.text == report.aligned_on_many(names, fitted, setup.kind)
-      and result.warning == doubts.suspect(setup.mount, setup.band, fitted, setup.tolerance)
-        .map(suspect => report.doubt(names, fitted, suspect, setup.tolerance))
+      and result.warning
+        == if suspect is some(blamed) {
+          report.doubt(names, fitted, blamed, setup.tolerance)
+        } else {
+          pole_warning(setup.kind, fitted)
+        }
   }
 
-  // A pair gets a warning just when its measured separation is off by more than the tolerance, and
-  // more stars get one just when they'd fit with an encoder reversed, the zero is at its limit, or
-  // a miss is over half the tolerance.
+  // A pair gets a warning just when its measured separation is off by more than the tolerance, or
+  // its axis is off the pole. More stars get one just when they'd fit with an encoder reversed, the
+  // zero is at its limit, a miss is over half the tolerance, or the axis is off the pole.
   claim if fitted.sightings is [first, second] {
     spec apart = Separations.of(setup.mount, first, second)
     (result.warning is none)
-      == (apart.expected - setup.tolerance <= apart.measured <= apart.expected + setup.tolerance)
+      == (apart.expected - setup.tolerance <= apart.measured <= apart.expected + setup.tolerance
+        and not is_off_pole)
   } else {
     (result.warning is none)
       == (not doubts.fits_well_reversed(setup.mount, setup.band, fitted.sightings, setup.tolerance)
         and not doubts.is_zero_at_limit(fitted)
+        and not is_off_pole
         and every miss in fitted.star_misses() { 2 * miss.units <= setup.tolerance.units })
   }
 
@@ -222,7 +240,6 @@ fn accepted(setup: Setup, names: [Text], fitted: Alignment) -> Reply {
   // An equatorial mount's report has a warning, or else ends with an axis that's near the north
   // pole.
   claim if setup.kind is :equatorial and result.warning is none {
-    spec from_pole = 90 - degrees.latitude(sky.latitude(fitted.pan_axis()))
     from_pole <= 10
       and result.text.ends_with("{layout.angle(from_pole)} from the north celestial pole\n")
   }
@@ -232,14 +249,16 @@ fn accepted(setup: Setup, names: [Text], fitted: Alignment) -> Reply {
     mismatch = separations.mismatch_over(setup.tolerance)
     return Reply {
       text: report.aligned(report.listed(names), fitted, separations, setup.kind),
-      warning: mismatch.map(amount => report.mismatch(amount, setup.tolerance)),
+      warning: mismatch.map(amount => report.mismatch(amount, setup.tolerance))
+        else pole_warning(setup.kind, fitted),
     }
   }
 
   suspect = doubts.suspect(setup.mount, setup.band, fitted, setup.tolerance)
   Reply {
     text: report.aligned_on_many(names, fitted, setup.kind),
-    warning: suspect.map(blamed => report.doubt(names, fitted, blamed, setup.tolerance)),
+    warning: suspect.map(blamed => report.doubt(names, fitted, blamed, setup.tolerance))
+      else pole_warning(setup.kind, fitted),
   }
 }
 

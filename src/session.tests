@@ -89,6 +89,25 @@ test "a mismatch is a warning, and the alignment stands" {
   expect session.is_aligned()
 }
 
+test "an equatorial mount's axis may be exactly 10° from the north pole, and no more" {
+  // The first star is on the pan axis, and the others are square to it.
+  (on_axis, square_to_it, line, is_warned) = each(
+    ("80d", "-10d", "10.0000° from the north", false),
+    ("79.99996d", "-10.00004d", "10.0000° from the north", false),
+    ("79.9999d", "-10.0001d", "10.0001° from the north", true),
+    ("-85d", "5d", "5.0000° from the south", true),
+  )
+  kind = each(MountKind.all)
+  pan = if on_axis.starts_with("-") { 2700 } else { 900 }
+  var session = start(kind, limit: 3)
+  _ = session.type_in("star 0h {on_axis} 0 900 now")
+  for star in ["star 6h 0d 0 0 now", "star 0h {square_to_it} {pan} 0 now"] {
+    reply = session.type_in(star)
+    if kind is :equatorial { expect reply.text.ends_with(" {line} celestial pole\n") }
+    expect reply.warning == if kind is :equatorial and is_warned { report.off_pole() } else { none }
+  }
+}
+
 test "a goto needs two stars" {
   var session = start()
   _ = session.type_in(each("", "star Vega 0 0 now"))
