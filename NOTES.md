@@ -1,12 +1,5 @@
 # Notes
 
-## Open questions
-- Should a time of day go by the full time of a star that has since been dropped, replaced or pushed
-  out? It may be the most recent that was typed, but rule 7 says that no goto depends on it. So it's
-  forgotten with its sighting, and the goto goes by the most recent that's left, or is refused. A
-  goto that was answered while that star was kept still counts, and one that was refused still
-  doesn't.
-
 ## Rules that must always hold
 1. A count that I'm told to drive to is one that my encoder can show, and it's the count nearest
    the angle that's printed beside it.
@@ -20,7 +13,8 @@
 6. After good sightings, a goto points at the object, however my mount stands and however much
    later it is. If the tilt zero is fitted, that holds even with `--tilt-zero` up to 10° out.
 7. No report or goto depends on the readings or the time of a sighting once it's dropped, replaced
-   or pushed out.
+   or pushed out. The one exception is that a refused goto's full time never counts, even once the
+   sighting that caused its refusal is gone.
 8. Every altazimuth goto gives me a pose that isn't past the zenith, and where it gives two, they
    point the same way. That's before rounding, since rule 1 still chooses the counts: if the zenith
    falls between two counts, the nearest may be up to half a count past it.
@@ -50,8 +44,10 @@
   and no fraction or offset. A `star` line's may not, and its refusal asks for a "full time".
 - A time of day goes by the most recently typed full time, of a star that's still kept, accepted or
   not, or of a goto that was answered. That goto still counts once its alignment is gone. With no
-  such time, the refusal asks for a "full time", whatever else is wrong with the goto.
-- It has that full time's offset, and is from 6 hours before it to under 18 hours after it. If
+  such time, the refusal asks for a "full time", whatever else is wrong with the goto, unless the
+  line has too few words. Any such line is told its form.
+- A time of day never goes by the full time of a star that was dropped, replaced or pushed out.
+- It has its full time's offset, and is from 6 hours before it to under 18 hours after it. If
   that's outside the years 0 to 9999 in UTC, it's refused, as it would be in full.
 - Three or more stars are accepted if some pair of them would be, with the given `--tilt-zero`. If
   not, the refusal gives the reason for the latest two.

@@ -28,7 +28,7 @@ prints
     05h 35m 17.3s -05d 23m 28s at 2027-01-07T21:00:00Z: pan 114.3904° (count 3178), tilt 30.0591° (count 835)
 
 The lines are `star OBJECT PAN TILT TIME`, `goto OBJECT TIME` and `drop OBJECT`. `#` starts a
-comment.
+comment. A line with too few words is told its form.
 - **OBJECT** is a name that `out/twostar stars` lists, or a J2000 right ascension and declination,
   such as `05h 35m 17.3s -05d 23m 28s`, `5h35.3m -5°23'` or `83.82d -5.39d`.
 - **PAN** is the azimuth or hour angle encoder's reading. Its zero may be anywhere, and it counts up
@@ -37,8 +37,9 @@ comment.
   (or give that reading as `--tilt-zero`), and counts up toward the zenith or the north pole (or add
   `--reverse-tilt`).
 - **TIME** is `now`, or a *full time*, with its date and its offset from UTC, such as
-  `2027-01-07T21:30:00+01:00` or, without the seconds, `2027-01-07T21:30+01:00`. A goto may also
-  give [just the time of day](#giving-just-the-time-of-day), as in `goto Vega 21:30`.
+  `2027-01-07T21:30:00+01:00` or, without the seconds, `2027-01-07T21:30+01:00`. The offset may
+  be written `+01` or `+0100` too. A goto may also give
+  [just the time of day](#giving-just-the-time-of-day), as in `goto Vega 21:30`.
 
 The *expected* separation is the catalog's, allowing for the sky's turn between the sightings. A
 pair is refused unless both are from 20° to 160°. There's a warning if the measured one is more than
@@ -102,7 +103,7 @@ A time of day goes by the full time that you typed most recently, on a `star` or
 has that offset, and is on the day that puts it from 6 hours before that time to under 18 hours
 after it. So here `00:30` is `2027-01-08T00:30:00+01:00`.
 - `now` and other times of day don't count, and nor does a line that can't be read or a goto that's
-  refused.
+  refused, even once the sighting that caused its refusal is gone.
 - A star's full time is forgotten once that sighting is dropped, replaced or pushed out, and the
   most recent one that's left is used.
 - With no full time to go by, the goto is refused.

@@ -82,7 +82,7 @@ test "other mistakes say what's wrong" {
   expect understood("slew Vega now")
     == "expected star OBJECT PAN TILT TIME, or goto OBJECT TIME, or drop OBJECT"
   expect understood("star Vega 1 now") == "expected star OBJECT PAN TILT TIME"
-  expect understood("goto Vega") == "expected goto OBJECT TIME"
+  expect understood(each("goto Vega", "goto 21:30")) == "expected goto OBJECT TIME"
   expect understood("goto M42 now").starts_with("M42 isn't a star")
   expect understood(each("goto 5h 3m now", "goto 5d now")).starts_with("expected a star's name")
   expect understood("goto 5h 60m 1d now") == "5h 60m: minutes and seconds have to be under 60"

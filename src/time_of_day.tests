@@ -167,3 +167,36 @@ test "a time of day works west of Greenwich, on three stars" with scenarios {
     """
   expect_night(input, CommandResult { stdout: output }, " --mount equatorial --stars 3")
 }
+
+test "a time of day doesn't go by a dropped star, and an offset may be +01 or +0100"
+    with scenarios {
+  input = """
+    star Capella 1137 1630 2027-01-07T20:00+0100
+    star Deneb 7169 1052 2027-01-07T20:04:30+01
+    star Betelgeuse 2070 757 2027-01-07T19:10Z
+    goto Sirius 23:00
+    drop Betelgeuse
+    goto Sirius 23:00
+    """
+  output = """
+    Sighted Capella.
+    Aligned on Capella and Deneb.
+      Separation:      catalog 78.1863°, expected 78.6187°, measured 78.6157°
+      Pointing error:  pan 0.0014° (0 counts), tilt 0.0014° (0 counts), on the sky 0.0015°
+      Pan axis:        vertical at 51.5102° north, 0.1181° west
+    Aligned on Capella, Deneb and Betelgeuse.
+      Star misses:     Capella 0.0050°, Deneb 0.0011°, Betelgeuse 0.0045°
+      Tilt zero:       359.9990° (count 0), fitted
+      Pointing error:  pan 0.0086° (0 counts), tilt 0.0031° (0 counts), on the sky 0.0050°
+      Pan axis:        vertical at 51.5127° north, 0.1187° west
+    Sirius at 2027-01-07T23:00:00Z: pan 130.3187° (count 3620), tilt 21.2448° (count 590)
+    Dropped Betelgeuse.
+    Aligned on Capella and Deneb.
+      Separation:      catalog 78.1863°, expected 78.6187°, measured 78.6157°
+      Pointing error:  pan 0.0014° (0 counts), tilt 0.0014° (0 counts), on the sky 0.0015°
+      Pan axis:        vertical at 51.5102° north, 0.1181° west
+    Sirius at 2027-01-07T22:00:00Z: pan 115.2840° (count 3202), tilt 18.4777° (count 513)
+
+    """
+  expect_night(input, CommandResult { stdout: output }, " --stars 3")
+}
