@@ -1,5 +1,12 @@
 # Notes
 
+## Open questions
+- Should an altazimuth mount be warned when *both* encoders count the wrong way? Rule 11 could be
+  read that way, but those are exactly the readings of a good mount on the other side of the Earth,
+  so none of the warnings applies. Its gotos still have the right counts, but "below the horizon" is
+  back to front. An equatorial mount gets the warning about the pole. One way would be to warn when
+  every kept star is below the horizon.
+
 ## Rules that must always hold
 1. A count that I'm told to drive to is one that my encoder can show, and it's the count nearest
    the angle that's printed beside it.
@@ -57,15 +64,17 @@
   those three have pan readings at least 60° apart, the short way round and with no rounding. It's
   the best within 10° of `--tilt-zero`, and isn't rounded to a count. Of two that fit equally well,
   it's the one nearer `--tilt-zero`.
+- In rule 11, good sightings are ones that would fit if the encoder counted the right way. With a
+  slip as well, or a wrong tilt zero that isn't fitted, there may be another warning or none.
 - A warning for three or more stars gives the largest printed miss just when they don't fit. If
   stars tie for it, the oldest is named. If they fit both ways, the "wrong way" warning says so.
 - The band is 20° to 160°, ends included, and the tolerance is 0.5°. Options change them.
-- A pair's warning compares the measured separation with the catalog's, allowing for the sky's turn
-  between the sightings. Both the plain and the allowed-for separation have to be in the band.
+- The separation warning compares a pair's measured one with the catalog's, allowing for the sky's
+  turn between the sightings. Both the plain and the allowed-for separation have to be in the band.
 - The error is reported for each axis and on the sky, and rule 4 is about the figures for the axes.
   A star by the pan axis may have a large pan error, up to 180°, even if it's sighted perfectly.
-- A pair gets no warning just because it could hide a wrong-way encoder. README.md says to try a
-  third star.
+- A pair gets no warning just because it could hide a wrong-way encoder. Nor do few stars that
+  could hide a slip or a wrong zero. README.md has to keep advising a further star every night.
 - A pair whose readings are the same direction or opposite ones is refused, since they fix no
   rotation. Any other measured separation gets at most a warning.
 - A pair's mismatch is shared equally between its two stars.

@@ -65,14 +65,17 @@ The *pointing error* is the most by which a goto to any kept star misses its rea
 can be further off: refraction, flexure, axes that aren't square and the stars' own motion aren't
 modeled.
 
-**Try a third star before you trust a new setup.** An encoder that counts the wrong way fits two
-stars just as well, with no warning, but other gotos are then wrong. So go to a star that's well off
-the line through the first two, or align on one too, with `--stars 3`.
+**Every night, go to a further known star before you trust the alignment.** Choose one that's well
+off the line of the kept ones. Some mistakes fit a pair with no warning, and other gotos are then
+wrong:
+- An encoder that counts the wrong way fits two stars just as well. Aligning on a third shows that,
+  with `--stars 3`.
+- A wrong tilt zero may fit them too. On Rigel and Enif, a zero that was 3° out put a goto 3.9° out.
 
-The "Pan axis" line often shows that mistake too. It should be near where you are, or with
-`--mount equatorial`, near the *north* pole, even if you're south of the equator. But it can look
-right regardless if the two stars line up with the pan axis, as Polaris and any other star do on an
-equatorial mount, or if both have a tilt of almost 0.
+The "Pan axis" line often shows such mistakes. It should be near where you are, or with
+`--mount equatorial`, near the *north* pole, even if you're south of the equator. But a wrong-way
+encoder can leave it looking right if the two stars line up with the pan axis, as Polaris and any
+other star do on an equatorial mount, or if both have a tilt of almost 0.
 
 With `--mount equatorial`, there's a warning if that line shows over 10.0000° from the north pole,
 or names the south one. Check the times, the encoders' directions and how the mount stands. A report
@@ -139,7 +142,8 @@ least-squares fit. The report lists them oldest first, with how far each misses 
 
 The tilt zero is *fitted* if some three of the stars would be accepted in all three pairs, and two of
 those have pan readings at least 60° apart. It's the best within 10° of `--tilt-zero`, and is used
-for gotos and for what's past the zenith. Otherwise it's *as given*.
+for gotos and for what's past the zenith. Otherwise it's *as given*. **Use five stars to find the
+zero,** since fewer can hide a slip in it.
 
 The stars *fit* if no printed miss is over half the tolerance. A report gets one warning at most,
 which is the first of these that applies:
@@ -154,6 +158,8 @@ The limits are:
 - **The star that's named may not be the bad one, especially among three.** The fit spreads a slip
   over all the stars and the tilt zero, and may even hide it. Another star, well away from the rest,
   makes it clearer.
+- **A slip can go into the fitted zero, with no warning.** On Alphard, Regulus and Alnilam, a 2°
+  slip in one tilt left no miss over 0.02°, and put a goto almost 7° out.
 - **A slip can cause the "wrong way" warning, and reversing an encoder then hides it.** The warning
   goes, but gotos can be tens of degrees out. Only another star, well off the line of the kept ones,
   tells the two mistakes apart.
@@ -208,8 +214,9 @@ Proved about gotos and what's printed:
 - A goto uses the side on which the nearest kept star was sighted, the oldest on a tie, and "or
   flipped" uses the other. An altazimuth goto has that second line just when the first uses the side
   past the zenith.
-- The goto, "or flipped", "Separation", "Tilt zero" and "Pointing error" lines, and a pair's warning,
-  hold exactly the figures that were worked out, each in its place.
+- The goto, "or flipped", "Separation", "Tilt zero" and "Pointing error" lines, an equatorial
+  mount's "Pan axis" line and the separation's warning hold exactly the figures that were worked
+  out, each in its place.
 - Every answer, warning and refusal is written in full, or else the session ends in failure.
 
 Proved about a time of day:
@@ -230,6 +237,8 @@ Only tested:
 - The fit to three or more stars. However bad the sightings, no other rotation or tilt zero that the
   tests try fits better. After exact ones, with `--tilt-zero` up to 10° out, the fitted zero and the
   printed gotos are within 0.001° of the model's.
+- That three or more good sightings fit with pan reversed if either encoder counts the wrong way,
+  and so get the warning.
 - Which side of the zenith a reading is on, and that the near side's pose isn't past it. The poses
   of an altazimuth goto are checked against the same model.
 - The size of a pair's errors. The one on the sky is half the separation's mismatch, and the tilt
@@ -237,8 +246,8 @@ Only tested:
   at the star's distance from the pan axis, which is up to 180° for a star that's right beside it.
 - Taking the input a line at a time, splitting a line, turning °, ' and " into letters, and reading
   names, options and full times that leave out their seconds.
-- The printed names and times, the "Star misses" line, the wording of refusals and of the warnings
-  for three or more stars, and the exit codes.
+- The printed names and times, the "Star misses" line, the wording of refusals and of every warning
+  but the separation's, and the exit codes.
 - The stars' coordinates. All fifty match second entries to the last digit, and their galactic
   coordinates to 0.01°. Those figures were written from memory too, so they catch a slip, but
   aren't a check against a published catalog.

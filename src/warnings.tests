@@ -234,6 +234,26 @@ test "three stars that fit get the warning about the pole too" with scenarios {
   })
 }
 
+test "few stars can hide a small mistake, and get no warning" with scenarios {
+  // Alnilam's tilt is 2° out, which the fitted zero takes up.
+  slip = """
+    star Alphard 9887 9756 2027-01-08T02:03Z
+    star Regulus 9624 329 2027-01-08T02:06Z
+    star Alnilam 1535 9911 2027-01-08T02:09Z
+    """
+
+  // The zero is really at count 83.
+  wrong_zero = """
+    star Rigel 8859 9856 2027-01-07T19:23Z
+    star Enif 2007 361 2027-01-07T19:26Z
+    """
+  input = each(slip, wrong_zero)
+  scenarios.run(main.main, autostart: false, () => {
+    result = run_command("align --counts 10000 --mount equatorial --stars 3", input: input)
+    expect result.exit_code == 0 and result.stderr == ""
+  })
+}
+
 const counts_per_turn = 360 * counts_per_degree
 
 type Flattening = Int where 1 <= it <= 100
