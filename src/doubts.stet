@@ -32,6 +32,9 @@ pub fn fits_well_reversed(mount: Mount, band: Band, sightings: [Sighting], toler
 
 // This compares a rounded angle, so that it agrees with the zero that's printed.
 pub fn is_zero_at_limit(fitted: Alignment) -> Bool {
+  spec steps = degrees.from_radians(fitted.mount.tilt.correction).units
+  claim result == (fitted.is_zero_fitted and steps is -100_000 | 100_000)
+
   fitted.is_zero_fitted
     and degrees.from_radians(fitted.mount.tilt.correction).abs() == max_tilt_correction
 }

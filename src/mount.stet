@@ -51,6 +51,10 @@ pub spec fn Misses.is_at_most(self, limits: Misses) -> Bool {
 }
 
 pub fn Mount.with_pan_reversed(self) -> Mount {
+  claim result.pan.is_reversed != @pan.is_reversed
+  claim identical(Axis { ..result.pan, is_reversed: @pan.is_reversed }, @pan)
+  claim identical(result.tilt, @tilt)
+
   Mount { ..self, pan: Axis { ..@pan, is_reversed: not @pan.is_reversed } }
 }
 
