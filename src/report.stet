@@ -68,13 +68,10 @@ pub fn aligned(pair: Str, alignment: Alignment, separations: Separations, kind: 
       + "  Pointing error:  {layout.error(alignment.error())}\n"
       + "  Pan axis:        {pan_axis_text(alignment.pan_axis(), kind)}\n"
 
-  """
-    Aligned on {pair}.
-      Separation:      {separations_text(separations)}
-      Pointing error:  {error_text(alignment.error())}
-      Pan axis:        {pan_axis_text(alignment.pan_axis(), kind)}
-
-    """
+  "Aligned on {pair}.\n"
+    + "  Separation:      {separations_text(separations)}\n"
+    + "  Pointing error:  {error_text(alignment.error())}\n"
+    + "  Pan axis:        {pan_axis_text(alignment.pan_axis(), kind)}\n"
 }
 
 // Lists names as "A, B and C".
