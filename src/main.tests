@@ -495,10 +495,10 @@ test "however bad the sightings, the printed figures keep the rules" (
     if off > tolerance * transcript.steps_per_degree {
       expect transcript.steps(result.stderr, "is off by") == off
       expect result.stderr.lines().size == 1 and not result.stderr.contains("pole")
-    } else if transcript.is_off_pole(lines[3]) {
-      expect result.stderr.lines().size == 1 and result.stderr.contains("pole")
     } else {
-      expect result.stderr == ""
+      expect result.stderr.lines().map(line => line.contains("pole"))
+        == if transcript.is_off_pole(lines[3]) { [true] } else { [] }
+      expect run_command("align {options}", input: input).stderr == ""
     }
   })
 }
