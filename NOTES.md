@@ -1,12 +1,5 @@
 # Notes
 
-## Open questions
-- Should an altazimuth mount be warned when *both* encoders count the wrong way? Rule 11 could be
-  read that way, but those are exactly the readings of a good mount on the other side of the Earth,
-  so none of the warnings applies. Its gotos still have the right counts, but "below the horizon" is
-  back to front. An equatorial mount gets the warning about the pole. One way would be to warn when
-  every kept star is below the horizon.
-
 ## Rules that must always hold
 1. A count that I'm told to drive to is one that my encoder can show, and it's the count nearest
    the angle that's printed beside it.
@@ -28,7 +21,7 @@
 9. A goto with a time of day prints exactly what it would with that moment written in full.
 10. The moment that it's answered for shows the time of day that I typed, at the offset that it goes
     by.
-11. After three or more good sightings, an encoder that counts the wrong way always gets a warning.
+11. After three or more good sightings, I'm always warned if just one encoder counts the wrong way.
 12. I'm always warned when the fitted zero is at its limit.
 13. I'm always warned when an equatorial mount's printed pan axis is over 10° from the north pole.
 
@@ -66,6 +59,8 @@
   it's the one nearer `--tilt-zero`.
 - In rule 11, good sightings are ones that would fit if the encoder counted the right way. With a
   slip as well, or a wrong tilt zero that isn't fitted, there may be another warning or none.
+- An altazimuth mount with both encoders reversed gets no warning. Its counts are still right, but
+  "below the horizon" is back to front, and the "Pan axis" line names the far side of the Earth.
 - A warning for three or more stars gives the largest printed miss just when they don't fit. If
   stars tie for it, the oldest is named. If they fit both ways, the "wrong way" warning says so.
 - The band is 20° to 160°, ends included, and the tolerance is 0.5°. Options change them.
