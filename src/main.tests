@@ -1,8 +1,9 @@
 // These tests run the real main on a simulated machine.
 import math { tau }
-import server/scenarios { CommandResult, run_command }
+import server/scenarios { CommandResult }
 import ./model { Target, TrueMount, counts_per_degree, degrees_apart }
 import ./mount { Readings, Side }
+import ./nights { expect_night, twostar }
 import ./transcript { Figures }
 
 // A level mount at 51.5° north, 0.1° west, with pan 0 at azimuth 40°. A separate calculation gave
@@ -13,6 +14,8 @@ const night = """
   goto Betelgeuse 2027-01-07T19:10:00Z
   goto 05h 35m 17.3s -05d 23m 28s 2027-01-07T21:00:00Z
   """
+
+const on_disk: [(Str, [u8]); 1] = [("night", night)]
 
 const answers = """
   Sighted Capella.
@@ -25,16 +28,10 @@ const answers = """
 
   """
 
-fn with_tool(scene: fn()) {
-  scenarios.run(main, autostart: false, files: [("night", night)], scene)
-}
-
 test "a night's lines come from a file or from standard input" with scenarios {
-  with_tool(() => {
-    expect run_command("align --counts 10000 night") == CommandResult { stdout: answers }
-    expect run_command("align --counts 10000", input: night) == CommandResult { stdout: answers }
-    expect run_command("align --counts 10000 -", input: night) == CommandResult { stdout: answers }
-  })
+  expect twostar("align --counts 10000 night", files: on_disk) == CommandResult { stdout: answers }
+  expect twostar("align --counts 10000", night) == CommandResult { stdout: answers }
+  expect twostar("align --counts 10000 -", night) == CommandResult { stdout: answers }
 }
 
 test "the options describe the encoders" with scenarios {
@@ -46,17 +43,13 @@ test "the options describe the encoders" with scenarios {
     ("--tilt-counts 20000", "1137 3260", "7169 2104", "(count 2070), tilt 27.2575° (count 1514)"),
   )
   input = night.replace("1137 1630", capella).replace("7169 1052", deneb)
-  with_tool(() => {
-    result = run_command("align --counts 10000 {options}", input: input)
-    expect result.exit_code == 0 and result.stdout.lines()[5].ends_with(counts)
-  })
+  result = twostar("align --counts 10000 {options}", input)
+  expect result.exit_code == 0 and result.stdout.lines()[5].ends_with(counts)
 }
 
 test "an equatorial mount is told how far its axis is from the pole" with scenarios {
-  with_tool(() => {
-    expect run_command("align --counts 10000 --mount equatorial night").stdout
-      .contains("38.4898° from the north celestial pole")
-  })
+  expect twostar("align --counts 10000 --mount equatorial night", files: on_disk).stdout
+    .contains("38.4898° from the north celestial pole")
 }
 
 test "with Polaris in the pair, only a third star shows that pan counts the wrong way"
@@ -72,21 +65,17 @@ test "with Polaris in the pair, only a third star shows that pan counts the wron
     ("--reverse-pan", "0.0076°", Readings { pan: 2631, tilt: 1261 }),
     ("", "0.6674°", Readings { pan: 15, tilt: 1274 }),
   )
-  with_tool(() => {
-    result = run_command("align --counts 10000 --mount equatorial {option}", input: input)
-    expect result.exit_code == 0 and result.stderr == ""
-    expect result.stdout.contains("{from_pole} from the north celestial pole")
-    expect printed_counts(result.stdout.lines()[5]) == deneb
-  })
+  result = twostar("align --counts 10000 --mount equatorial {option}", input)
+  expect result.exit_code == 0 and result.stderr == ""
+  expect result.stdout.contains("{from_pole} from the north celestial pole")
+  expect printed_counts(result.stdout.lines()[5]) == deneb
 }
 
 test "a warning goes to standard error, and isn't a failure" with scenarios {
   warning = "twostar: line 2: warning: the measured separation is off by 0.0030°, and the "
     + "tolerance is 0.0010°. Check the stars, the readings and the times\n"
-  with_tool(() => {
-    expect run_command("align --counts 10000 --tolerance 0.001 night")
-      == CommandResult { stdout: answers, stderr: warning }
-  })
+  expect twostar("align --counts 10000 --tolerance 0.001 night", files: on_disk)
+    == CommandResult { stdout: answers, stderr: warning }
 }
 
 test "a pair outside the band gives no gotos" with scenarios {
@@ -100,10 +89,8 @@ test "a pair outside the band gives no gotos" with scenarios {
     twostar: line 4: a goto needs an accepted pair of stars before it
 
     """
-  with_tool(() => {
-    expect run_command("align --counts 10000 {option} night")
-      == CommandResult { exit_code: 1, stdout: "Sighted Capella.\n", stderr: errors }
-  })
+  expect twostar("align --counts 10000 {option} night", files: on_disk)
+    == CommandResult { exit_code: 1, stdout: "Sighted Capella.\n", stderr: errors }
 }
 
 test "without options, the band is 20° to 160° and the tolerance is 0.5°" with scenarios {
@@ -117,11 +104,9 @@ test "without options, the band is 20° to 160° and the tolerance is 0.5°" wit
   )
   when = "2000-01-01T12:00:00Z"
   input = "star {catalog} 0d 0 0 {when}\nstar 0d 0d {reading} 0 {when}\n"
-  with_tool(() => {
-    result = run_command("align --counts 3600", input: input)
-    expect result.exit_code == exit_code and result.stderr.contains(complaint)
-    expect (result.stderr == "") == (complaint == "")
-  })
+  result = twostar("align --counts 3600", input)
+  expect result.exit_code == exit_code and result.stderr.contains(complaint)
+  expect (result.stderr == "") == (complaint == "")
 }
 
 test "retyping the second star after a warning corrects it" with scenarios {
@@ -148,10 +133,7 @@ test "retyping the second star after a warning corrects it" with scenarios {
     twostar: line 2: warning: the measured separation is off by 4.2408°, and the tolerance is 0.5000°. Check the stars, the readings and the times
 
     """
-  with_tool(() => {
-    expect run_command("align --counts 10000", input: input)
-      == CommandResult { stdout: output, stderr: errors }
-  })
+  expect_night("--counts 10000", input, CommandResult { stdout: output, stderr: errors })
 }
 
 test "the only star is corrected, by its coordinates" with scenarios {
@@ -171,9 +153,7 @@ test "the only star is corrected, by its coordinates" with scenarios {
     Betelgeuse at 2027-01-07T19:10:00Z: pan 74.5021° (count 2070), tilt 27.2542° (count 757)
 
     """
-  with_tool(() => {
-    expect run_command("align --counts 10000", input: input) == CommandResult { stdout: output }
-  })
+  expect_night("--counts 10000", input, CommandResult { stdout: output })
 }
 
 test "a third star is corrected, and a line for the earlier one is a new sighting" with scenarios {
@@ -208,9 +188,7 @@ test "a third star is corrected, and a line for the earlier one is a new sightin
     Rigel at 2027-01-07T19:15:00Z: pan 93.9690° (count 2610), tilt 19.7394° (count 548)
 
     """
-  with_tool(() => {
-    expect run_command("align --counts 10000", input: input) == CommandResult { stdout: output }
-  })
+  expect_night("--counts 10000", input, CommandResult { stdout: output })
 }
 
 test "a refused correction leaves no alignment, until it's corrected too" with scenarios {
@@ -240,9 +218,10 @@ test "a refused correction leaves no alignment, until it's corrected too" with s
     twostar: line 4: a goto needs an accepted pair of stars before it
 
     """
-  with_tool(() => {
-    expect run_command("align --counts 10000", input: input)
-      == CommandResult { exit_code: 1, stdout: output, stderr: errors }
+  expect_night("--counts 10000", input, CommandResult {
+    exit_code: 1,
+    stdout: output,
+    stderr: errors,
   })
 }
 
@@ -266,9 +245,10 @@ test "a star that's only close to the latest doesn't correct it" with scenarios 
     twostar: line 4: a goto needs an accepted pair of stars before it
 
     """
-  with_tool(() => {
-    expect run_command("align --counts 10000", input: input)
-      == CommandResult { exit_code: 1, stdout: output, stderr: errors }
+  expect_night("--counts 10000", input, CommandResult {
+    exit_code: 1,
+    stdout: output,
+    stderr: errors,
   })
 }
 
@@ -296,9 +276,7 @@ test "an altazimuth goto from past the zenith gives the other side too" with sce
       or flipped: pan 338.9073° (count 9414), tilt 342.5152° (count 9514)
 
     """
-  with_tool(() => {
-    expect run_command("align --counts 10000", input: input) == CommandResult { stdout: output }
-  })
+  expect_night("--counts 10000", input, CommandResult { stdout: output })
 }
 
 test "past the zenith is the tube's own tilt, and a correction can undo it" with scenarios {
@@ -324,9 +302,8 @@ test "past the zenith is the tube's own tilt, and a correction can undo it" with
     Dubhe at 2027-01-07T20:27:00Z: pan 352.4753° (count 9791), tilt 72.8790° (count 2024)
 
     """
-  with_tool(() => {
-    expect run_command("align --counts 10000 --tilt-zero 3000 --reverse-tilt", input: input)
-      == CommandResult { stdout: output }
+  expect_night("--counts 10000 --tilt-zero 3000 --reverse-tilt", input, CommandResult {
+    stdout: output,
   })
 }
 
@@ -345,36 +322,28 @@ test "a star that's exactly at the zenith isn't past it" with scenarios {
     Dubhe at 2027-01-07T20:25:00Z: pan 31.7174° (count 881), tilt 33.6272° (count 934)
 
     """
-  with_tool(() => {
-    expect run_command("align --counts 10000", input: input) == CommandResult { stdout: output }
-  })
+  expect_night("--counts 10000", input, CommandResult { stdout: output })
 }
 
 test "a bad line is reported, and the rest are still answered" with scenarios {
   error = "twostar: line 1: 1h 60m: minutes and seconds have to be under 60\n"
-  with_tool(() => {
-    expect run_command("align --counts 10000", input: "star 1h 60m 0d 0 0 now\n{night}")
-      == CommandResult { exit_code: 1, stdout: answers, stderr: error }
-  })
+  expect twostar("align --counts 10000", "star 1h 60m 0d 0 0 now\n{night}")
+    == CommandResult { exit_code: 1, stdout: answers, stderr: error }
 }
 
 test "input that ends before the second star is a failure" with scenarios {
-  with_tool(() => {
-    expect run_command("align --counts 10000")
-      == CommandResult { exit_code: 1, stderr: "twostar: an alignment needs two star lines\n" }
-  })
+  expect twostar("align --counts 10000")
+    == CommandResult { exit_code: 1, stderr: "twostar: an alignment needs two star lines\n" }
 }
 
 test "a drop is no mistake, but the input still has to end with an alignment" with scenarios {
-  with_tool(() => {
-    expect run_command("align --counts 10000", input: "star Vega 0 0 now\ndrop Vega\n{night}")
-      == CommandResult { stdout: "Sighted Vega.\nDropped Vega.\n{answers}" }
-    expect run_command("align --counts 10000", input: "{night}\ndrop Deneb") == CommandResult {
-      exit_code: 1,
-      stdout: "{answers}Dropped Deneb.\n",
-      stderr: "twostar: an alignment needs two star lines\n",
-    }
-  })
+  expect twostar("align --counts 10000", "star Vega 0 0 now\ndrop Vega\n{night}")
+    == CommandResult { stdout: "Sighted Vega.\nDropped Vega.\n{answers}" }
+  expect twostar("align --counts 10000", "{night}\ndrop Deneb") == CommandResult {
+    exit_code: 1,
+    stdout: "{answers}Dropped Deneb.\n",
+    stderr: "twostar: an alignment needs two star lines\n",
+  }
 }
 
 test "a bad command line exits with 2" with scenarios {
@@ -390,17 +359,13 @@ test "a bad command line exits with 2" with scenarios {
     ("--counts 9 --stars 13", "has to be from 2 to 12"),
     ("--counts 9 missing", "no such file or folder"),
   )
-  with_tool(() => {
-    result = run_command("align {arguments}")
-    expect result.exit_code == 2 and result.stdout == "" and result.stderr.contains(reason)
-  })
+  result = twostar("align {arguments}")
+  expect result.exit_code == 2 and result.stdout == "" and result.stderr.contains(reason)
 }
 
 test "the stars are listed" with scenarios {
-  with_tool(() => {
-    lines = run_command("stars").stdout.lines()
-    expect lines.size == 50 and lines[49] == "Vega             18h 36m 56.3s  +38d 47m 01s"
-  })
+  lines = twostar("stars").stdout.lines()
+  expect lines.size == 50 and lines[49] == "Vega             18h 36m 56.3s  +38d 47m 01s"
 }
 
 test "damaged input is answered or refused, and never crashes" (position: u16, byte: u8?)
@@ -408,10 +373,8 @@ test "damaged input is answered or refused, and never crashes" (position: u16, b
   var input = copy night.bytes
   at = Int(position) % input.size
   if byte is some(new) { input[at] = new } else { input.truncate(at) }
-  with_tool(() => {
-    result = run_command("align --counts 10000", input: input)
-    expect result.exit_code == 0 or (result.exit_code == 1 and result.stderr != "")
-  })
+  result = twostar("align --counts 10000", input)
+  expect result.exit_code == 0 or (result.exit_code == 1 and result.stderr != "")
 }
 
 // One encoder, and what it showed for the two stars.
@@ -468,39 +431,37 @@ test "however bad the sightings, the printed figures keep the rules" (
   is_near_refusal = (catalog - 90.0).abs() > 70.0 - rounding
     or (expected - 90.0).abs() > 70.0 - two_theories
     or (measured - 90.0).abs() > 90.0 - rounding
-  with_tool(() => {
-    result = run_command("align --mount equatorial {options}", input: input)
-    if a.is_same_object(b) {
-      expect_only_one_star(result, gotos: 3)
-      return
-    }
+  result = twostar("align --mount equatorial {options}", input)
+  if a.is_same_object(b) {
+    expect_only_one_star(result, gotos: 3)
+    return
+  }
 
-    if result.exit_code != 0 {
-      expect is_near_refusal and result.exit_code == 1 and result.stdout.lines().size == 1
-      return
-    }
+  if result.exit_code != 0 {
+    expect is_near_refusal and result.exit_code == 1 and result.stdout.lines().size == 1
+    return
+  }
 
-    lines = result.stdout.lines()[1..]
-    expect lines.size == 10
-    expect 20.0 <= transcript.degrees(lines[1], "catalog") <= 160.0
-    expect 20.0 <= transcript.degrees(lines[1], "expected") <= 160.0
-    expect (transcript.degrees(lines[1], "catalog") - catalog).abs() < rounding
-    expect (transcript.degrees(lines[1], "expected") - expected).abs() < two_theories
-    expect (transcript.degrees(lines[1], "measured") - measured).abs() < rounding
-    expect_axis_rules(lines, "pan", pan)
-    expect_axis_rules(lines, "tilt", tilt)
+  lines = result.stdout.lines()[1..]
+  expect lines.size == 10
+  expect 20.0 <= transcript.degrees(lines[1], "catalog") <= 160.0
+  expect 20.0 <= transcript.degrees(lines[1], "expected") <= 160.0
+  expect (transcript.degrees(lines[1], "catalog") - catalog).abs() < rounding
+  expect (transcript.degrees(lines[1], "expected") - expected).abs() < two_theories
+  expect (transcript.degrees(lines[1], "measured") - measured).abs() < rounding
+  expect_axis_rules(lines, "pan", pan)
+  expect_axis_rules(lines, "tilt", tilt)
 
-    off = (transcript.steps(lines[1], "measured") - transcript.steps(lines[1], "expected")).abs()
-    expect (2 * transcript.steps(lines[2], "on the sky") - off).abs() <= 2
-    if off > tolerance * transcript.steps_per_degree {
-      expect transcript.steps(result.stderr, "is off by") == off
-      expect result.stderr.lines().size == 1 and not result.stderr.contains("pole")
-    } else {
-      expect result.stderr.lines().map(line => line.contains("pole"))
-        == if transcript.is_off_pole(lines[3]) { [true] } else { [] }
-      expect run_command("align {options}", input: input).stderr == ""
-    }
-  })
+  off = (transcript.steps(lines[1], "measured") - transcript.steps(lines[1], "expected")).abs()
+  expect (2 * transcript.steps(lines[2], "on the sky") - off).abs() <= 2
+  if off > tolerance * transcript.steps_per_degree {
+    expect transcript.steps(result.stderr, "is off by") == off
+    expect result.stderr.lines().size == 1 and not result.stderr.contains("pole")
+  } else {
+    expect result.stderr.lines().map(line => line.contains("pole"))
+      == if transcript.is_off_pole(lines[3]) { [true] } else { [] }
+    expect twostar("align {options}", input).stderr == ""
+  }
 }
 
 fn printed_counts(line: Str) -> Readings {
@@ -531,45 +492,43 @@ test "after good sightings, the printed counts point at the object" (
   command += " --tilt-zero {truth.tilt_at_level * counts_per_degree}"
   if truth.reverses_pan { command += " --reverse-pan" }
   if truth.reverses_tilt { command += " --reverse-tilt" }
-  with_tool(() => {
-    result = run_command(command, input: input)
-    if a.is_same_object(b) {
-      expect_only_one_star(result, gotos: 1)
-      return
-    }
+  result = twostar(command, input)
+  if a.is_same_object(b) {
+    expect_only_one_star(result, gotos: 1)
+    return
+  }
 
-    if result.exit_code != 0 {
-      expect result.stderr.contains("too close together")
-        or result.stderr.contains("too near opposite")
-      return
-    }
+  if result.exit_code != 0 {
+    expect result.stderr.contains("too close together")
+      or result.stderr.contains("too near opposite")
+    return
+  }
 
-    expect result.stderr == ""
-    lines = result.stdout.lines()
-    (pan_axis, goto) = (lines[4], lines[5])
-    expect truth.miss(printed_counts(goto), object, date) < 0.001
-    place = (F64(truth.longitude).to_radians(), F64(truth.latitude).to_radians())
-    expect degrees_apart(printed_place(pan_axis), place) < 0.001
-    altitude = truth.horizontal(object, date).1
-    expect altitude.abs() < 0.001 or goto.ends_with("below the horizon") == (altitude < 0.0)
+  expect result.stderr == ""
+  lines = result.stdout.lines()
+  (pan_axis, goto) = (lines[4], lines[5])
+  expect truth.miss(printed_counts(goto), object, date) < 0.001
+  place = (F64(truth.longitude).to_radians(), F64(truth.latitude).to_radians())
+  expect degrees_apart(printed_place(pan_axis), place) < 0.001
+  altitude = truth.horizontal(object, date).1
+  expect altitude.abs() < 0.001 or goto.ends_with("below the horizon") == (altitude < 0.0)
 
-    equatorial = run_command("{command} --mount equatorial", input: input).stdout.lines()
-    (usual, flipped) = (printed_counts(equatorial[5]), printed_counts(equatorial[6]))
-    expect usual == printed_counts(goto)
-    expect truth.miss(flipped, object, date) < 0.001
-    expect ((flipped.pan - usual.pan).abs() - 180 * counts_per_degree).abs() <= 1
+  equatorial = twostar("{command} --mount equatorial", input).stdout.lines()
+  (usual, flipped) = (printed_counts(equatorial[5]), printed_counts(equatorial[6]))
+  expect usual == printed_counts(goto)
+  expect truth.miss(flipped, object, date) < 0.001
+  expect ((flipped.pan - usual.pan).abs() - 180 * counts_per_degree).abs() <= 1
 
-    // One pose is always on this side of the zenith, and a second is only given for that reason.
-    expect not truth.is_past_zenith(printed_counts(lines[lines.size - 1]))
-    is_at_zenith = altitude.abs() > 90.0 - 0.001  // Both sides have the same tilt there.
-    if truth.is_past_zenith(usual) or (is_at_zenith and lines.size > 6) {
-      expect lines[6..] == [equatorial[6]]
-    } else {
-      expect lines.size == 6
-    }
+  // One pose is always on this side of the zenith, and a second is only given for that reason.
+  expect not truth.is_past_zenith(printed_counts(lines[lines.size - 1]))
+  is_at_zenith = altitude.abs() > 90.0 - 0.001  // Both sides have the same tilt there.
+  if truth.is_past_zenith(usual) or (is_at_zenith and lines.size > 6) {
+    expect lines[6..] == [equatorial[6]]
+  } else {
+    expect lines.size == 6
+  }
 
-    from_pole = transcript.degrees(equatorial[4], "Pan axis:       ")
-    latitude = if equatorial[4].contains("south") { from_pole - 90.0 } else { 90.0 - from_pole }
-    expect from_pole <= 90.0 and (latitude - F64(truth.latitude)).abs() < 0.001
-  })
+  from_pole = transcript.degrees(equatorial[4], "Pan axis:       ")
+  latitude = if equatorial[4].contains("south") { from_pole - 90.0 } else { 90.0 - from_pole }
+  expect from_pole <= 90.0 and (latitude - F64(truth.latitude)).abs() < 0.001
 }

@@ -1,15 +1,9 @@
 // Whole nights with --stars, through the real main on a simulated machine.
-import server/scenarios { CommandResult, run_command }
-import ./main
+import server/scenarios { CommandResult }
 import ./model { Target, TrueMount, counts_per_degree, degrees_apart, distinct }
 import ./mount { Readings, Side }
+import ./nights { expect_night, twostar }
 import ./transcript { Figures }
-
-fn expect_night(options: Str, input: Str, expected: CommandResult) {
-  scenarios.run(main.main, autostart: false, () => {
-    expect run_command("align {options}", input: input) == expected
-  })
-}
 
 test "a close pair may be among three, but is refused when a drop leaves it alone" with scenarios {
   input = """
@@ -423,16 +417,14 @@ test "after good sightings, gotos point at the object even with the zero 10° ou
   if truth.reverses_tilt { command += " --reverse-tilt" }
   reversed = "{command} --reverse-pan"
   (right, wrong) = if truth.reverses_pan { (reversed, command) } else { (command, reversed) }
-  scenarios.run(main.main, autostart: false, () => {
-    (lines, complaints) = last_report(run_command(right, input: input), stars.size, gotos: 1)
-    (mirrored, _) = last_report(run_command(wrong, input: input), stars.size, gotos: 1)
-    expect fits(lines, tolerance: 5000) and lines[2].ends_with(", fitted")
-    expect_due_warning(complaints, lines, mirrored, given_zero, tolerance: 5000)
-    expect transcript.axis(lines[2], "Tilt zero:      ").miss(true_zero, turn).steps < 10
-    for goto in lines[5..] {
-      expect truth.miss(printed_counts(goto), object, date) < 0.001
-    }
-  })
+  (lines, complaints) = last_report(twostar(right, input), stars.size, gotos: 1)
+  (mirrored, _) = last_report(twostar(wrong, input), stars.size, gotos: 1)
+  expect fits(lines, tolerance: 5000) and lines[2].ends_with(", fitted")
+  expect_due_warning(complaints, lines, mirrored, given_zero, tolerance: 5000)
+  expect transcript.axis(lines[2], "Tilt zero:      ").miss(true_zero, turn).steps < 10
+  for goto in lines[5..] {
+    expect truth.miss(printed_counts(goto), object, date) < 0.001
+  }
 }
 
 type WholeTolerance = Int where 0 <= it <= 180
@@ -454,49 +446,46 @@ test "however bad the sightings, the printed figures keep the rules" (
     + stars.map(((target, _)) => target.line(date)).join("")
   command = "align --stars 12 --mount equatorial --tolerance {tolerance}"
     + " --counts {pan_turn} --tilt-counts {tilt_turn}"
-  scenarios.run(main.main, autostart: false, () => {
-    result = run_command(command, input: input)
-    (lines, complaints) = last_report(result, stars.size, gotos: stars.size)
-    if complaints.any(line => line.contains("no two of")) {
-      expect result.exit_code == 1 and result.stderr.count("a goto needs") == stars.size
-      return
-    }
+  result = twostar(command, input)
+  (lines, complaints) = last_report(result, stars.size, gotos: stars.size)
+  if complaints.any(line => line.contains("no two of")) {
+    expect result.exit_code == 1 and result.stderr.count("a goto needs") == stars.size
+    return
+  }
 
-    zero = transcript.axis(lines[2], "Tilt zero:      ")
-    expect zero.is_nearest(tilt_turn) and zero.miss(0, tilt_turn).steps <= 100_000
-    expect lines[2].ends_with(", fitted") or zero == Figures { steps: 0, count: 0 }
-    for (name, turn) in [("pan", pan_turn), ("tilt", tilt_turn)] {
-      for goto in lines[5..] { expect transcript.axis(goto, name).is_nearest(turn) }
-      var worst = Figures { steps: 0, count: 0 }
-      for at, (_, readings) in stars {
-        reading = if name == "pan" { readings.pan } else { readings.tilt }
-        miss = transcript.axis(lines[5 + 2 * at], name).miss(reading, turn)
-        worst = Figures { steps: max(worst.steps, miss.steps), count: max(worst.count, miss.count) }
-      }
-
-      expect transcript.axis(lines[3], name) == worst
-    }
-
-    // A star's miss is how far its goto points from its readings.
-    misses = transcript.listed_steps(lines[1])
+  zero = transcript.axis(lines[2], "Tilt zero:      ")
+  expect zero.is_nearest(tilt_turn) and zero.miss(0, tilt_turn).steps <= 100_000
+  expect lines[2].ends_with(", fitted") or zero == Figures { steps: 0, count: 0 }
+  for (name, turn) in [("pan", pan_turn), ("tilt", tilt_turn)] {
+    for goto in lines[5..] { expect transcript.axis(goto, name).is_nearest(turn) }
+    var worst = Figures { steps: 0, count: 0 }
     for at, (_, readings) in stars {
-      goto = lines[5 + 2 * at]
-      typed =
-        (F64(readings.pan) / F64(pan_turn) * 360.0, F64(readings.tilt) / F64(tilt_turn) * 360.0)
-      level = F64(zero.steps) / 10_000.0
-      apart = degrees_apart(
-        (
-          transcript.degrees(goto, "pan").to_radians(),
-          (transcript.degrees(goto, "tilt") - level).to_radians(),
-        ),
-        (typed.0.to_radians(), (typed.1 - level).to_radians()),
-      )
-      expect (F64(misses[at]) / 10_000.0 - apart).abs() < 0.0003  // Four figures are rounded.
+      reading = if name == "pan" { readings.pan } else { readings.tilt }
+      miss = transcript.axis(lines[5 + 2 * at], name).miss(reading, turn)
+      worst = Figures { steps: max(worst.steps, miss.steps), count: max(worst.count, miss.count) }
     }
 
-    expect misses.max() == transcript.steps(lines[3], "on the sky")
-    reversed = run_command("{command} --reverse-pan", input: input)
-    (mirrored, _) = last_report(reversed, stars.size, gotos: stars.size)
-    expect_due_warning(complaints, lines, mirrored, 0, tolerance * transcript.steps_per_degree)
-  })
+    expect transcript.axis(lines[3], name) == worst
+  }
+
+  // A star's miss is how far its goto points from its readings.
+  misses = transcript.listed_steps(lines[1])
+  for at, (_, readings) in stars {
+    goto = lines[5 + 2 * at]
+    typed = (F64(readings.pan) / F64(pan_turn) * 360.0, F64(readings.tilt) / F64(tilt_turn) * 360.0)
+    level = F64(zero.steps) / 10_000.0
+    apart = degrees_apart(
+      (
+        transcript.degrees(goto, "pan").to_radians(),
+        (transcript.degrees(goto, "tilt") - level).to_radians(),
+      ),
+      (typed.0.to_radians(), (typed.1 - level).to_radians()),
+    )
+    expect (F64(misses[at]) / 10_000.0 - apart).abs() < 0.0003  // Four figures are rounded.
+  }
+
+  expect misses.max() == transcript.steps(lines[3], "on the sky")
+  reversed = twostar("{command} --reverse-pan", input)
+  (mirrored, _) = last_report(reversed, stars.size, gotos: stars.size)
+  expect_due_warning(complaints, lines, mirrored, 0, tolerance * transcript.steps_per_degree)
 }

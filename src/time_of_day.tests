@@ -1,6 +1,6 @@
 // Gotos that give just the time of day, through the real main on a simulated machine.
-import server/scenarios { CommandResult, run_command }
-import ./main
+import server/scenarios { CommandResult }
+import ./nights { expect_night }
 
 const pair = """
   star Capella 1137 1630 2027-01-07T19:00:00Z
@@ -19,12 +19,6 @@ const aligned = """
 
 const a_full_time = "a full time such as 2027-01-07T21:30+01:00"
 
-fn expect_night(input: Str, expected: CommandResult, options: Str = "") {
-  scenarios.run(main.main, autostart: false, () => {
-    expect run_command("align --counts 10000{options}", input: input) == expected
-  })
-}
-
 test "a goto may give just the time of day" with scenarios {
   input = pair + """
     goto Betelgeuse 19:10
@@ -35,7 +29,7 @@ test "a goto may give just the time of day" with scenarios {
     05h 35m 17.3s -05d 23m 28s at 2027-01-07T21:00:15Z: pan 114.4598° (count 3179), tilt 30.0760° (count 835)
 
     """
-  expect_night(input, CommandResult { stdout: output })
+  expect_night("--counts 10000", input, CommandResult { stdout: output })
 }
 
 test "a time of day has the full time's offset, and runs on past midnight" with scenarios {
@@ -54,7 +48,7 @@ test "a time of day has the full time's offset, and runs on past midnight" with 
     Arcturus at 2027-01-08T05:45:00Z: pan 105.8856° (count 2941), tilt 53.7487° (count 1493)
 
     """
-  expect_night(input, CommandResult { stdout: output })
+  expect_night("--counts 10000", input, CommandResult { stdout: output })
 }
 
 test "the day changes 6 hours before the full time, which a time of day doesn't move"
@@ -72,7 +66,7 @@ test "the day changes 6 hours before the full time, which a time of day doesn't 
     Vega at 2027-01-07T14:00:00Z: pan 218.6441° (count 6073), tilt 61.1840° (count 1700)
 
     """
-  expect_night(input, CommandResult { stdout: output })
+  expect_night("--counts 10000", input, CommandResult { stdout: output })
 }
 
 test "a goto's full time is the one to go by, even if it's earlier" with scenarios {
@@ -91,7 +85,7 @@ test "a goto's full time is the one to go by, even if it's earlier" with scenari
     Rigel at 2027-02-28T17:45:00Z: pan 123.5262° (count 3431), tilt 29.0216° (count 806)
 
     """
-  expect_night(input, CommandResult { stdout: output })
+  expect_night("--counts 10000", input, CommandResult { stdout: output })
 }
 
 test "a line that can't be read gives no full time" with scenarios {
@@ -105,7 +99,11 @@ test "a line that can't be read gives no full time" with scenarios {
     """
   error = "twostar: line 3: Nosuch isn't a star that `twostar stars` lists, "
     + "so give its coordinates\n"
-  expect_night(input, CommandResult { exit_code: 1, stdout: output, stderr: error })
+  expect_night("--counts 10000", input, CommandResult {
+    exit_code: 1,
+    stdout: output,
+    stderr: error,
+  })
 }
 
 test "a time of day has to be in its exact form" with scenarios {
@@ -124,7 +122,11 @@ test "a time of day has to be in its exact form" with scenarios {
     """
   hint = "the line has to end with now, a time of day such as 21:30, or {a_full_time}"
   error = [3, 4, 5, 6, 7, 8].map(line => "twostar: line {line}: {hint}\n").join("")
-  expect_night(input, CommandResult { exit_code: 1, stdout: output, stderr: error })
+  expect_night("--counts 10000", input, CommandResult {
+    exit_code: 1,
+    stdout: output,
+    stderr: error,
+  })
 }
 
 test "a star can't be sighted at a time of day" with scenarios {
@@ -137,7 +139,11 @@ test "a star can't be sighted at a time of day" with scenarios {
 
     """
   error = "twostar: line 3: the line has to end with now, or {a_full_time}\n"
-  expect_night(input, CommandResult { exit_code: 1, stdout: output, stderr: error })
+  expect_night("--counts 10000", input, CommandResult {
+    exit_code: 1,
+    stdout: output,
+    stderr: error,
+  })
 }
 
 test "a time of day works west of Greenwich, on three stars" with scenarios {
@@ -165,7 +171,9 @@ test "a time of day works west of Greenwich, on three stars" with scenarios {
       or flipped: pan 45.7996° (count 1272), tilt 166.0046° (count 4611)
 
     """
-  expect_night(input, CommandResult { stdout: output }, " --mount equatorial --stars 3")
+  expect_night("--counts 10000 --mount equatorial --stars 3", input, CommandResult {
+    stdout: output,
+  })
 }
 
 test "a time of day doesn't go by a dropped star, and an offset may be +01 or +0100"
@@ -198,5 +206,5 @@ test "a time of day doesn't go by a dropped star, and an offset may be +01 or +0
     Sirius at 2027-01-07T22:00:00Z: pan 115.2840° (count 3202), tilt 18.4777° (count 513)
 
     """
-  expect_night(input, CommandResult { stdout: output }, " --stars 3")
+  expect_night("--counts 10000 --stars 3", input, CommandResult { stdout: output })
 }

@@ -1,14 +1,8 @@
 // Mistakes that would send a goto far astray, through the real main on a simulated machine.
-import server/scenarios { CommandResult, run_command }
-import ./main
+import server/scenarios { CommandResult }
 import ./model { Target, TrueMount, counts_per_degree, distinct }
 import ./mount { Side }
-
-fn expect_night(options: Str, input: Str, expected: CommandResult) {
-  scenarios.run(main.main, autostart: false, () => {
-    expect run_command("align {options}", input: input) == expected
-  })
-}
+import ./nights { expect_night, twostar }
 
 test "a slip can look like a wrong-way encoder, so that warning asks for another star"
     with scenarios {
@@ -248,10 +242,8 @@ test "few stars can hide a small mistake, and get no warning" with scenarios {
     star Enif 2007 361 2027-01-07T19:26Z
     """
   input = each(slip, wrong_zero)
-  scenarios.run(main.main, autostart: false, () => {
-    result = run_command("align --counts 10000 --mount equatorial --stars 3", input: input)
-    expect result.exit_code == 0 and result.stderr == ""
-  })
+  result = twostar("align --counts 10000 --mount equatorial --stars 3", input)
+  expect result.exit_code == 0 and result.stderr == ""
 }
 
 const counts_per_turn = 360 * counts_per_degree
@@ -292,7 +284,7 @@ fn Night.warning(self, mistakes: Mistakes) -> Text? {
   command += " --tilt-zero {@truth.tilt_at_level * counts_per_degree}"
   if @truth.reverses_pan != mistakes.is_pan_wrong_way { command += " --reverse-pan" }
   if @truth.reverses_tilt != mistakes.is_tilt_wrong_way { command += " --reverse-tilt" }
-  errors = run_command(command, input: input).stderr
+  errors = twostar(command, input).stderr
   said = errors.cut_text("line {stars.size}: ").1 else return ""
   try said.strip_prefix("warning: ")
 }
@@ -301,19 +293,15 @@ test "whatever the mistake, advice to reverse an encoder asks for another star" 
   night: Night,
   mistakes: Mistakes,
 ) with scenarios {
-  scenarios.run(main.main, autostart: false, () => {
-    warning = night.warning(mistakes) else return
-    if warning.contains("wrong way") or warning.contains("--reverse") {
-      expect warning.contains("another star, well off the line of the kept ones")
-    }
-  })
+  warning = night.warning(mistakes) else return
+  if warning.contains("wrong way") or warning.contains("--reverse") {
+    expect warning.contains("another star, well off the line of the kept ones")
+  }
 }
 
 test "after three or more good sightings, a wrong-way encoder always gets a warning" (night: Night)
     with scenarios {
   mistakes = each(Mistakes { is_pan_wrong_way: true }, Mistakes { is_tilt_wrong_way: true })
-  scenarios.run(main.main, autostart: false, () => {
-    warning = night.warning(mistakes) else return
-    expect warning.contains("wrong way")
-  })
+  warning = night.warning(mistakes) else return
+  expect warning.contains("wrong way")
 }

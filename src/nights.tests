@@ -1,0 +1,17 @@
+// Runs the real main on a simulated machine, for the tests of whole nights.
+import server/scenarios { CommandResult }
+import ./main
+
+// Each run has a machine of its own, whose disk holds just `files`.
+pub fn twostar(arguments: Str, input: [u8] = [], files: [(Str, [u8])] = []) -> CommandResult {
+  var ended: CommandResult? = none
+  scenarios.run(main.main, autostart: false, files: files, () => {
+    ended = scenarios.run_command(arguments, input: input)
+  })
+
+  ended else panic("the command didn't run")
+}
+
+pub fn expect_night(options: Str, input: Str, expected: CommandResult) {
+  expect twostar("align {options}", input) == expected
+}
