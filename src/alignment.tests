@@ -1,11 +1,9 @@
-import ./encoder { Encoder, Miss }
-import ./helpers { j2000, position }
+import ./encoder { Miss }
+import ./helpers { band, in_tenths, j2000, position }
 import ./model { Latitude, Longitude, Target, TrueMount, counts_per_degree }
-import ./mount { Axis, Readings }
+import ./mount { Readings }
 import ./pairing { Separations }
 
-const band = Band { min: 20, max: 160 }
-const in_tenths = Axis { encoder: Encoder { counts_per_turn: 3600 } }
 const plain = Mount { pan: in_tenths, tilt: in_tenths }
 
 fn sighting(right_ascension: Str, declination: Str, pan: Int, tilt: Int) -> Sighting {

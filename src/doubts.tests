@@ -1,8 +1,7 @@
 import ./encoder { Encoder }
-import ./helpers { j2000, position }
+import ./helpers { band, j2000, position }
 import ./mount { Axis, Readings }
 
-const band = Band { min: 20, max: 160 }
 const fine = Axis { encoder: Encoder { counts_per_turn: 3_600_000 } }
 const plain = Mount { pan: fine, tilt: fine }
 

@@ -1,6 +1,15 @@
 import time
+import ./encoder { Encoder }
+import ./mount { Axis }
+import ./pairing { Band }
 import ./sexagesimal
 import ./sky { Position }
+
+pub const band = Band { min: 20, max: 160 }
+pub const in_degrees = Axis { encoder: Encoder { counts_per_turn: 360 } }
+pub const in_tenths = Axis { encoder: Encoder { counts_per_turn: 3600 } }
+
+pub type WholeTolerance = Int where 0 <= it <= 180
 
 pub fn moment(text: Str) -> Moment { time.parse(text) else panic("{text} isn't a time") }
 

@@ -1,9 +1,10 @@
 // These tests run the real main on a simulated machine.
 import math { tau }
 import server/scenarios { CommandResult }
+import ./helpers { WholeTolerance }
 import ./model { Target, TrueMount, counts_per_degree, degrees_apart }
 import ./mount { Readings, Side }
-import ./nights { expect_night, twostar }
+import ./nights { expect_night, printed_counts, twostar }
 import ./transcript { Figures }
 
 // A level mount at 51.5° north, 0.1° west, with pan 0 at azimuth 40°. A separate calculation gave
@@ -402,8 +403,6 @@ fn expect_only_one_star(result: CommandResult, gotos: Int) {
   expect result.stderr.count("a goto needs an accepted pair") == gotos
 }
 
-type WholeTolerance = Int where 0 <= it <= 180
-
 test "however bad the sightings, the printed figures keep the rules" (
   date: u16,
   targets: (Target, Target, Target),
@@ -462,10 +461,6 @@ test "however bad the sightings, the printed figures keep the rules" (
       == if transcript.is_off_pole(lines[3]) { [true] } else { [] }
     expect twostar("align {options}", input).stderr == ""
   }
-}
-
-fn printed_counts(line: Str) -> Readings {
-  Readings { pan: transcript.axis(line, "pan").count, tilt: transcript.axis(line, "tilt").count }
 }
 
 // Returns the longitude and latitude that an altazimuth mount's "Pan axis" line gives, in radians.

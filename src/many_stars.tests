@@ -1,8 +1,9 @@
 // Whole nights with --stars, through the real main on a simulated machine.
 import server/scenarios { CommandResult }
+import ./helpers { WholeTolerance }
 import ./model { Target, TrueMount, counts_per_degree, degrees_apart, distinct }
 import ./mount { Readings, Side }
-import ./nights { expect_night, twostar }
+import ./nights { expect_night, printed_counts, twostar }
 import ./transcript { Figures }
 
 test "a close pair may be among three, but is refused when a drop leaves it alone" with scenarios {
@@ -366,10 +367,6 @@ fn expect_due_warning(
   }
 }
 
-fn printed_counts(line: Str) -> Readings {
-  Readings { pan: transcript.axis(line, "pan").count, tilt: transcript.axis(line, "tilt").count }
-}
-
 // Whether some three stars are plainly in the band in all three pairs, with pans plainly 60° apart.
 fn is_well_spread(truth: TrueMount, date: u16, stars: [(Target, Side)]) -> Bool {
   pans = stars.map(((target, side)) => truth.sight(target, date, side).readings.pan)
@@ -426,8 +423,6 @@ test "after good sightings, gotos point at the object even with the zero 10° ou
     expect truth.miss(printed_counts(goto), object, date) < 0.001
   }
 }
-
-type WholeTolerance = Int where 0 <= it <= 180
 
 test "however bad the sightings, the printed figures keep the rules" (
   date: u16,

@@ -1,6 +1,6 @@
 import vectors { vec3 }
+import ./helpers { in_degrees }
 
-const in_degrees = Axis { encoder: Encoder { counts_per_turn: 360 } }
 const plain = Mount { pan: in_degrees, tilt: in_degrees }
 
 fn counts(pose: Pose) -> Readings { Readings { pan: pose.pan.count, tilt: pose.tilt.count } }

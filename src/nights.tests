@@ -1,6 +1,8 @@
 // Runs the real main on a simulated machine, for the tests of whole nights.
 import server/scenarios { CommandResult }
 import ./main
+import ./mount { Readings }
+import ./transcript
 
 // Each run has a machine of its own, whose disk holds just `files`.
 pub fn twostar(arguments: Str, input: [u8] = [], files: [(Str, [u8])] = []) -> CommandResult {
@@ -14,4 +16,8 @@ pub fn twostar(arguments: Str, input: [u8] = [], files: [(Str, [u8])] = []) -> C
 
 pub fn expect_night(options: Str, input: Str, expected: CommandResult) {
   expect twostar("align {options}", input) == expected
+}
+
+pub fn printed_counts(line: Str) -> Readings {
+  Readings { pan: transcript.axis(line, "pan").count, tilt: transcript.axis(line, "tilt").count }
 }

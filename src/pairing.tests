@@ -1,9 +1,6 @@
 import ./encoder { CountsPerTurn, Encoder }
-import ./helpers { moment, position }
+import ./helpers { band, in_degrees, moment, position }
 import ./mount { Axis }
-
-const band = Band { min: 20, max: 160 }
-const in_degrees = Axis { encoder: Encoder { counts_per_turn: 360 } }
 
 // The first star is at 0h on the equator, and is sighted with both readings 0.
 fn separations(right_ascension: Str, later: Duration, pan: Int) -> Separations {

@@ -1,14 +1,10 @@
 import time { Offset, TimeOfDay, Timestamp }
-import ./encoder { Encoder }
-import ./helpers { moment }
-import ./mount { Axis }
+import ./helpers { band, in_tenths, moment }
 import ./transcript
-
-const in_tenths = Axis { encoder: Encoder { counts_per_turn: 3600 } }
 
 fn start(kind: MountKind = :altazimuth, limit: StarLimit = 2) -> Session {
   mount = Mount { pan: in_tenths, tilt: in_tenths }
-  Session(Setup { mount, kind, band: Band { min: 20, max: 160 }, tolerance: 0.5 }, limit)
+  Session(Setup { mount, kind, band, tolerance: 0.5 }, limit)
 }
 
 // At J2000 the catalog needs no precession, so the expected figures can be worked out by hand.
