@@ -523,7 +523,7 @@ test "after good sightings, the printed counts point at the object" (
     expect lines.size == 6
   }
 
-  from_pole = transcript.degrees(equatorial[4], "Pan axis:       ")
+  from_pole = F64(transcript.from_pole(equatorial[4])) / F64(transcript.steps_per_degree)
   latitude = if equatorial[4].contains("south") { from_pole - 90.0 } else { 90.0 - from_pole }
   expect from_pole <= 90.0 and (latitude - F64(truth.latitude)).abs() < 0.001
 }

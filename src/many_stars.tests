@@ -345,7 +345,7 @@ fn expect_due_warning(
   given_zero: Int,
   tolerance: Int,
 ) {
-  zero = transcript.axis(report[2], "Tilt zero:      ")
+  zero = transcript.tilt_zero(report[2])
   from_given = zero.miss(given_zero, 360 * transcript.steps_per_degree).steps
   rules = [
     (fits(mirrored, tolerance), "wrong way"),
@@ -418,7 +418,7 @@ test "after good sightings, gotos point at the object even with the zero 10° ou
   (mirrored, _) = last_report(twostar(wrong, input), stars.size, gotos: 1)
   expect fits(lines, tolerance: 5000) and lines[2].ends_with(", fitted")
   expect_due_warning(complaints, lines, mirrored, given_zero, tolerance: 5000)
-  expect transcript.axis(lines[2], "Tilt zero:      ").miss(true_zero, turn).steps < 10
+  expect transcript.tilt_zero(lines[2]).miss(true_zero, turn).steps < 10
   for goto in lines[5..] {
     expect truth.miss(printed_counts(goto), object, date) < 0.001
   }
@@ -448,7 +448,7 @@ test "however bad the sightings, the printed figures keep the rules" (
     return
   }
 
-  zero = transcript.axis(lines[2], "Tilt zero:      ")
+  zero = transcript.tilt_zero(lines[2])
   expect zero.is_nearest(tilt_turn) and zero.miss(0, tilt_turn).steps <= 100_000
   expect lines[2].ends_with(", fitted") or zero == Figures { steps: 0, count: 0 }
   for (name, turn) in [("pan", pan_turn), ("tilt", tilt_turn)] {

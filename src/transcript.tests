@@ -25,16 +25,28 @@ pub fn listed_steps(line: Str) -> List<Int> {
 
 pub fn degrees(line: Str, label: Str) -> F64 { F64(steps(line, label)) / F64(steps_per_degree) }
 
-// Reads "pan 1.5000° (count 15)" or "pan 1.5000° (15 counts)".
-pub fn axis(line: Str, name: Str) -> Figures {
-  count = digits_before(after_label(after_label(line, "{name} "), "("), ")")
-  Figures { steps: steps(line, name), count }
+// Reads "1.5000° (count 15)" or "1.5000° (15 counts)".
+fn figures(text: Str) -> Figures {
+  Figures { steps: digits_before(text, "°"), count: digits_before(after_label(text, "("), ")") }
 }
+
+// `name` is "pan" or "tilt".
+pub fn axis(line: Str, name: Str) -> Figures { figures(after_label(line, "{name} ")) }
+
+// Returns the rest of a report's line, which starts in the same column whatever its heading.
+fn after_heading(line: Str, heading: Str) -> Text {
+  after_label(line, "{heading}:".pad_end("Pointing error:  ".size))
+}
+
+pub fn tilt_zero(line: Str) -> Figures { figures(after_heading(line, "Tilt zero")) }
+
+// Reads the angle in an equatorial mount's "Pan axis" line, in steps.
+pub fn from_pole(line: Str) -> Int { digits_before(after_heading(line, "Pan axis"), "°") }
 
 // Whether an equatorial mount's "Pan axis" line names the south pole, or is over 10° from the
 // north.
 pub fn is_off_pole(line: Str) -> Bool {
-  line.contains("south") or steps(line, "Pan axis:       ") > 10 * steps_per_degree
+  line.contains("south") or from_pole(line) > 10 * steps_per_degree
 }
 
 fn short_way(difference: Int, circumference: Int) -> Int {
