@@ -1,11 +1,9 @@
 // These tests run the real main on a simulated machine.
-import math { tau }
 import server/scenarios { CommandResult }
-import ./helpers { WholeTolerance }
 import ./model { Target, TrueMount, counts_per_degree, degrees_apart }
 import ./mount { Readings, Side }
-import ./nights { expect_night, printed_counts, twostar }
-import ./transcript { Figures }
+import ./nights { expect_night, expect_only_one_star, printed_counts, twostar }
+import ./transcript
 
 // A level mount at 51.5° north, 0.1° west, with pan 0 at azimuth 40°. A separate calculation gave
 // these readings, and the counts 2070.0, 757.6, 3177.9 and 835.4 for the gotos.
@@ -376,91 +374,6 @@ test "damaged input is answered or refused, and never crashes" (position: u16, b
   if byte is some(new) { input[at] = new } else { input.truncate(at) }
   result = twostar("align --counts 10000", input)
   expect result.exit_code == 0 or (result.exit_code == 1 and result.stderr != "")
-}
-
-// One encoder, and what it showed for the two stars.
-data AnyAxis { highest_count: u32, shown: (u32, u32) }
-
-fn AnyAxis.counts(self) -> Int { Int(@highest_count) + 1 }
-fn AnyAxis.first(self) -> Int { @shown.0 % @counts() }
-fn AnyAxis.second(self) -> Int { @shown.1 % @counts() }
-fn AnyAxis.radians(self, reading: Int) -> F64 { F64(reading) / F64(@counts()) * tau }
-
-// The lines are the report's four, and then each goto and its flipped line.
-fn expect_axis_rules(lines: [Str], name: Str, axis: AnyAxis) {
-  for line in lines[4..] { expect transcript.axis(line, name).is_nearest(axis.counts()) }
-  first = transcript.axis(lines[4], name).miss(axis.first(), axis.counts())
-  second = transcript.axis(lines[6], name).miss(axis.second(), axis.counts())
-  expect transcript.axis(lines[2], name)
-    == Figures { steps: max(first.steps, second.steps), count: max(first.count, second.count) }
-}
-
-// The second star corrected the first, so it's only the gotos that are refused.
-fn expect_only_one_star(result: CommandResult, gotos: Int) {
-  expect result.exit_code == 1
-  expect result.stdout.lines().map(line => line.starts_with("Sighted ")) == [true, true]
-  expect result.stderr.lines().size == gotos
-  expect result.stderr.count("a goto needs an accepted pair") == gotos
-}
-
-test "however bad the sightings, the printed figures keep the rules" (
-  date: u16,
-  targets: (Target, Target, Target),
-  pan: AnyAxis,
-  tilt: AnyAxis,
-  tolerance: WholeTolerance,
-) with scenarios {
-  (a, b, object) = targets
-  input = a.line(date, Readings { pan: pan.first(), tilt: tilt.first() })
-    + b.line(date, Readings { pan: pan.second(), tilt: tilt.second() })
-    + a.line(date)
-    + b.line(date)
-    + object.line(date)
-  options = "--counts {pan.counts()} --tilt-counts {tilt.counts()} --tolerance {tolerance}"
-  catalog = degrees_apart(a.in_catalog(), b.in_catalog())
-  expected = degrees_apart(a.of_date(date), b.of_date(date))
-  measured = degrees_apart(
-    (pan.radians(pan.first()), tilt.radians(tilt.first())),
-    (pan.radians(pan.second()), tilt.radians(tilt.second())),
-  )
-
-  // The program rounds each angle to a step. The expected separation also depends on precession,
-  // where the model's newer theory differs by up to two steps.
-  (rounding, two_theories) = (0.0001, 0.0003)
-  is_near_refusal = (catalog - 90.0).abs() > 70.0 - rounding
-    or (expected - 90.0).abs() > 70.0 - two_theories
-    or (measured - 90.0).abs() > 90.0 - rounding
-  result = twostar("align --mount equatorial {options}", input)
-  if a.is_same_object(b) {
-    expect_only_one_star(result, gotos: 3)
-    return
-  }
-
-  if result.exit_code != 0 {
-    expect is_near_refusal and result.exit_code == 1 and result.stdout.lines().size == 1
-    return
-  }
-
-  lines = result.stdout.lines()[1..]
-  expect lines.size == 10
-  expect 20.0 <= transcript.degrees(lines[1], "catalog") <= 160.0
-  expect 20.0 <= transcript.degrees(lines[1], "expected") <= 160.0
-  expect (transcript.degrees(lines[1], "catalog") - catalog).abs() < rounding
-  expect (transcript.degrees(lines[1], "expected") - expected).abs() < two_theories
-  expect (transcript.degrees(lines[1], "measured") - measured).abs() < rounding
-  expect_axis_rules(lines, "pan", pan)
-  expect_axis_rules(lines, "tilt", tilt)
-
-  off = (transcript.steps(lines[1], "measured") - transcript.steps(lines[1], "expected")).abs()
-  expect (2 * transcript.steps(lines[2], "on the sky") - off).abs() <= 2
-  if off > tolerance * transcript.steps_per_degree {
-    expect transcript.steps(result.stderr, "is off by") == off
-    expect result.stderr.lines().size == 1 and not result.stderr.contains("pole")
-  } else {
-    expect result.stderr.lines().map(line => line.contains("pole"))
-      == if transcript.is_off_pole(lines[3]) { [true] } else { [] }
-    expect twostar("align {options}", input).stderr == ""
-  }
 }
 
 // Returns the longitude and latitude that an altazimuth mount's "Pan axis" line gives, in radians.

@@ -21,3 +21,11 @@ pub fn expect_night(options: Str, input: Str, expected: CommandResult) {
 pub fn printed_counts(line: Str) -> Readings {
   Readings { pan: transcript.axis(line, "pan").count, tilt: transcript.axis(line, "tilt").count }
 }
+
+// The second star corrected the first, so it's only the gotos that are refused.
+pub fn expect_only_one_star(result: CommandResult, gotos: Int) {
+  expect result.exit_code == 1
+  expect result.stdout.lines().map(line => line.starts_with("Sighted ")) == [true, true]
+  expect result.stderr.lines().size == gotos
+  expect result.stderr.count("a goto needs an accepted pair") == gotos
+}

@@ -25,6 +25,9 @@ pub fn listed_steps(line: Str) -> List<Int> {
 
 pub fn degrees(line: Str, label: Str) -> F64 { F64(steps(line, label)) / F64(steps_per_degree) }
 
+// Returns how far apart a "Separation" line's measured and expected angles are, in steps.
+pub fn mismatch(line: Str) -> Int { (steps(line, "measured") - steps(line, "expected")).abs() }
+
 // Reads "1.5000° (count 15)" or "1.5000° (15 counts)".
 fn figures(text: Str) -> Figures {
   Figures { steps: digits_before(text, "°"), count: digits_before(after_label(text, "("), ")") }

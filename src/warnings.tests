@@ -1,8 +1,10 @@
 // Mistakes that would send a goto far astray, through the real main on a simulated machine.
 import server/scenarios { CommandResult }
+import ./bad_sightings { BadPair }
 import ./model { Target, TrueMount, counts_per_degree, distinct }
 import ./mount { Side }
 import ./nights { expect_night, twostar }
+import ./transcript
 
 test "a slip can look like a wrong-way encoder, so that warning asks for another star"
     with scenarios {
@@ -304,4 +306,18 @@ test "after three or more good sightings, a wrong-way encoder always gets a warn
   mistakes = each(Mistakes { is_pan_wrong_way: true }, Mistakes { is_tilt_wrong_way: true })
   warning = night.warning(mistakes) else return
   expect warning.contains("wrong way")
+}
+
+test "any pair gets the warning that its printed figures call for, and no other" (night: BadPair)
+    with scenarios {
+  output = night.output() else return
+  mismatch = transcript.mismatch(output.separation)
+  if mismatch > night.tolerance * transcript.steps_per_degree {
+    expect transcript.steps(output.stderr, "is off by") == mismatch
+    expect output.stderr.lines().size == 1 and not output.stderr.contains("pole")
+  } else {
+    expect output.stderr.lines().map(line => line.contains("pole"))
+      == if transcript.is_off_pole(output.pan_axis) { [true] } else { [] }
+    expect night.run(:altazimuth).stderr == ""
+  }
 }
