@@ -3,9 +3,9 @@
 import math { tau }
 import server/scenarios { CommandResult }
 import ./helpers { WholeTolerance }
-import ./model { Target, degrees_apart }
+import ./model { Target, degrees_apart, distinct }
 import ./mount { Readings }
-import ./nights { twostar }
+import ./nights { Report, last_report, twostar }
 import ./report { MountKind }
 
 // One encoder, and what it showed for the two stars.
@@ -76,4 +76,38 @@ pub fn BadPair.separations(self) -> (F64, F64, F64) {
       (@pan.radians(@pan.second()), @tilt.radians(@tilt.second())),
     ),
   )
+}
+
+// Up to twelve stars, and then a goto to each of them.
+pub data BadStars {
+  date: u16,
+  four: [(Target, (u32, u32)); 4],
+  more: List<(Target, (u32, u32))>,
+  highest_counts: (u32, u32),
+  tolerance: WholeTolerance,
+}
+
+pub fn BadStars.pan_turn(self) -> Int { Int(@highest_counts.0) + 1 }
+pub fn BadStars.tilt_turn(self) -> Int { Int(@highest_counts.1) + 1 }
+
+pub fn BadStars.stars(self) -> List<(Target, Readings)> {
+  distinct(@four + @more).map(((target, (pan, tilt))) => {
+    (target, Readings { pan: pan % @pan_turn(), tilt: tilt % @tilt_turn() })
+  })
+}
+
+pub fn BadStars.run(self, options: Str = "") -> CommandResult {
+  input = @stars().map(((target, readings)) => target.line(@date, readings)).join("")
+    + @stars().map(((target, _)) => target.line(@date)).join("")
+  encoders = "--counts {@pan_turn()} --tilt-counts {@tilt_turn()}"
+  twostar(
+    "align --stars 12 --mount equatorial {encoders} --tolerance {@tolerance} {options}",
+    input,
+  )
+}
+
+// Returns none if fewer than three stars are distinct, or if they're refused.
+pub fn BadStars.report(self, options: Str = "") -> Report? {
+  stars = @stars().size
+  if stars < 3 { none } else { last_report(@run(options), stars, gotos: stars) }
 }

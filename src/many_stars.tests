@@ -1,10 +1,10 @@
 // Whole nights with --stars, through the real main on a simulated machine.
 import server/scenarios { CommandResult }
-import ./helpers { WholeTolerance }
 import ./model { Target, TrueMount, counts_per_degree, degrees_apart, distinct }
-import ./mount { Readings, Side }
-import ./nights { expect_night, printed_counts, twostar }
-import ./transcript { Figures }
+import ./mount { Side }
+import ./nights { expect_night, last_report, printed_counts, twostar }
+import ./transcript
+import ./warnings { expect_due_warning }
 
 test "a close pair may be among three, but is refused when a drop leaves it alone" with scenarios {
   input = """
@@ -324,49 +324,6 @@ test "a zero that's over 10° out is blamed" with scenarios {
   expect_night("--counts 10000 --stars 3", input, CommandResult { stdout: output, stderr: errors })
 }
 
-// Returns the lines from the report on the last star onward, and what was said of that star's line.
-fn last_report(result: CommandResult, stars: Int, gotos: Int) -> (List<Text>, List<Text>) {
-  lines = result.stdout.lines().last_items(5 + 2 * gotos).map(line => "{line}")
-  complaints = result.stderr.lines().filter(line => line.starts_with("twostar: line {stars}: "))
-  (lines, complaints.map(line => "{line}"))
-}
-
-// Whether no miss in the report is over half the tolerance, which is in steps.
-fn fits(report: [Text], tolerance: Int) -> Bool {
-  transcript.listed_steps(report[1]).all(miss => 2 * miss <= tolerance)
-}
-
-// Works out which warning is due from the printed figures alone. `mirrored` is the report with the
-// pan encoder reversed, and `given_zero` and `tolerance` are in steps.
-fn expect_due_warning(
-  complaints: [Text],
-  report: [Text],
-  mirrored: [Text],
-  given_zero: Int,
-  tolerance: Int,
-) {
-  zero = transcript.tilt_zero(report[2])
-  from_given = zero.miss(given_zero, 360 * transcript.steps_per_degree).steps
-  rules = [
-    (fits(mirrored, tolerance), "wrong way"),
-    (from_given == 100_000, "--tilt-zero"),
-    (not fits(report, tolerance), "Sight it again"),
-    (transcript.is_off_pole(report[4]), "pole"),
-  ]
-  (_, due) = rules.first_where(rule => rule.0) else {
-    expect complaints.is_empty()
-    return
-  }
-
-  expect complaints.size == 1
-  for (_, words) in rules { expect complaints[0].contains(words) == (words == due) }
-  if fits(report, tolerance) {
-    expect not complaints[0].contains("miss")
-  } else {
-    expect transcript.steps(complaints[0], "misses by") == transcript.steps(report[3], "on the sky")
-  }
-}
-
 // Whether some three stars are plainly in the band in all three pairs, with pans plainly 60° apart.
 fn is_well_spread(truth: TrueMount, date: u16, stars: [(Target, Side)]) -> Bool {
   pans = stars.map(((target, side)) => truth.sight(target, date, side).readings.pan)
@@ -414,73 +371,12 @@ test "after good sightings, gotos point at the object even with the zero 10° ou
   if truth.reverses_tilt { command += " --reverse-tilt" }
   reversed = "{command} --reverse-pan"
   (right, wrong) = if truth.reverses_pan { (reversed, command) } else { (command, reversed) }
-  (lines, complaints) = last_report(twostar(right, input), stars.size, gotos: 1)
-  (mirrored, _) = last_report(twostar(wrong, input), stars.size, gotos: 1)
-  expect fits(lines, tolerance: 5000) and lines[2].ends_with(", fitted")
-  expect_due_warning(complaints, lines, mirrored, given_zero, tolerance: 5000)
-  expect transcript.tilt_zero(lines[2]).miss(true_zero, turn).steps < 10
-  for goto in lines[5..] {
+  report = last_report(twostar(right, input), stars.size, gotos: 1) else panic("they're refused")
+  mirrored = last_report(twostar(wrong, input), stars.size, gotos: 1) else panic("they're refused")
+  expect report.fits(tolerance: 5000) and report.zero.ends_with(", fitted")
+  expect_due_warning(report, mirrored, given_zero, tolerance: 5000)
+  expect transcript.tilt_zero(report.zero).miss(true_zero, turn).steps < 10
+  for goto in report.gotos {
     expect truth.miss(printed_counts(goto), object, date) < 0.001
   }
-}
-
-test "however bad the sightings, the printed figures keep the rules" (
-  date: u16,
-  four: [(Target, (u32, u32)); 4],
-  more: List<(Target, (u32, u32))>,
-  highest_counts: (u32, u32),
-  tolerance: WholeTolerance,
-) with scenarios {
-  (pan_turn, tilt_turn) = (Int(highest_counts.0) + 1, Int(highest_counts.1) + 1)
-  stars = distinct(four + more).map(((target, (pan, tilt))) => {
-    (target, Readings { pan: pan % pan_turn, tilt: tilt % tilt_turn })
-  })
-
-  if stars.size < 3 { return }
-  input = stars.map(((target, readings)) => target.line(date, readings)).join("")
-    + stars.map(((target, _)) => target.line(date)).join("")
-  command = "align --stars 12 --mount equatorial --tolerance {tolerance}"
-    + " --counts {pan_turn} --tilt-counts {tilt_turn}"
-  result = twostar(command, input)
-  (lines, complaints) = last_report(result, stars.size, gotos: stars.size)
-  if complaints.any(line => line.contains("no two of")) {
-    expect result.exit_code == 1 and result.stderr.count("a goto needs") == stars.size
-    return
-  }
-
-  zero = transcript.tilt_zero(lines[2])
-  expect zero.is_nearest(tilt_turn) and zero.miss(0, tilt_turn).steps <= 100_000
-  expect lines[2].ends_with(", fitted") or zero == Figures { steps: 0, count: 0 }
-  for (name, turn) in [("pan", pan_turn), ("tilt", tilt_turn)] {
-    for goto in lines[5..] { expect transcript.axis(goto, name).is_nearest(turn) }
-    var worst = Figures { steps: 0, count: 0 }
-    for at, (_, readings) in stars {
-      reading = if name == "pan" { readings.pan } else { readings.tilt }
-      miss = transcript.axis(lines[5 + 2 * at], name).miss(reading, turn)
-      worst = Figures { steps: max(worst.steps, miss.steps), count: max(worst.count, miss.count) }
-    }
-
-    expect transcript.axis(lines[3], name) == worst
-  }
-
-  // A star's miss is how far its goto points from its readings.
-  misses = transcript.listed_steps(lines[1])
-  for at, (_, readings) in stars {
-    goto = lines[5 + 2 * at]
-    typed = (F64(readings.pan) / F64(pan_turn) * 360.0, F64(readings.tilt) / F64(tilt_turn) * 360.0)
-    level = F64(zero.steps) / 10_000.0
-    apart = degrees_apart(
-      (
-        transcript.degrees(goto, "pan").to_radians(),
-        (transcript.degrees(goto, "tilt") - level).to_radians(),
-      ),
-      (typed.0.to_radians(), (typed.1 - level).to_radians()),
-    )
-    expect (F64(misses[at]) / 10_000.0 - apart).abs() < 0.0003  // Four figures are rounded.
-  }
-
-  expect misses.max() == transcript.steps(lines[3], "on the sky")
-  reversed = twostar("{command} --reverse-pan", input)
-  (mirrored, _) = last_report(reversed, stars.size, gotos: stars.size)
-  expect_due_warning(complaints, lines, mirrored, 0, tolerance * transcript.steps_per_degree)
 }

@@ -29,3 +29,34 @@ pub fn expect_only_one_star(result: CommandResult, gotos: Int) {
   expect result.stderr.lines().size == gotos
   expect result.stderr.count("a goto needs an accepted pair") == gotos
 }
+
+// What's printed for the last of three or more stars, on an equatorial mount, and for the gotos
+// after it. `complaints` are the lines of standard error that are about that star's line.
+pub data Report {
+  misses: Text,
+  zero: Text,
+  error: Text,
+  pan_axis: Text,
+  gotos: List<Text>,  // each followed by its flipped line
+  complaints: List<Text>,
+}
+
+// Returns none if the stars were refused.
+pub fn last_report(result: CommandResult, stars: Int, gotos: Int) -> Report? {
+  complaints = result.stderr.lines().filter(line => line.starts_with("twostar: line {stars}: "))
+  if complaints.any(line => line.contains("no two of")) { return none }
+  lines = result.stdout.lines().last_items(5 + 2 * gotos).map(line => "{line}")
+  Report {
+    misses: lines[1],
+    zero: lines[2],
+    error: lines[3],
+    pan_axis: lines[4],
+    gotos: lines[5..],
+    complaints: complaints.map(line => "{line}"),
+  }
+}
+
+// Whether no miss is over half the tolerance, which is in steps.
+pub fn Report.fits(self, tolerance: Int) -> Bool {
+  transcript.listed_steps(@misses).all(miss => 2 * miss <= tolerance)
+}

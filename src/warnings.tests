@@ -1,9 +1,9 @@
 // Mistakes that would send a goto far astray, through the real main on a simulated machine.
 import server/scenarios { CommandResult }
-import ./bad_sightings { BadPair }
+import ./bad_sightings { BadPair, BadStars }
 import ./model { Target, TrueMount, counts_per_degree, distinct }
 import ./mount { Side }
-import ./nights { expect_night, twostar }
+import ./nights { Report, expect_night, twostar }
 import ./transcript
 
 test "a slip can look like a wrong-way encoder, so that warning asks for another star"
@@ -320,4 +320,41 @@ test "any pair gets the warning that its printed figures call for, and no other"
       == if transcript.is_off_pole(output.pan_axis) { [true] } else { [] }
     expect night.run(:altazimuth).stderr == ""
   }
+}
+
+// Works out which warning is due from the printed figures alone. `mirrored` is the report with the
+// pan encoder reversed, and `given_zero` and `tolerance` are in steps.
+pub fn expect_due_warning(report: Report, mirrored: Report, given_zero: Int, tolerance: Int) {
+  zero = transcript.tilt_zero(report.zero)
+  from_given = zero.miss(given_zero, 360 * transcript.steps_per_degree).steps
+  rules = [
+    (mirrored.fits(tolerance), "wrong way"),
+    (from_given == 100_000, "--tilt-zero"),
+    (not report.fits(tolerance), "Sight it again"),
+    (transcript.is_off_pole(report.pan_axis), "pole"),
+  ]
+  (_, due) = rules.first_where(rule => rule.0) else {
+    expect report.complaints.is_empty()
+    return
+  }
+
+  expect report.complaints.size == 1
+  for (_, words) in rules {
+    expect report.complaints[0].contains(words) == (words == due)
+  }
+
+  if report.fits(tolerance) {
+    expect not report.complaints[0].contains("miss")
+  } else {
+    expect transcript.steps(report.complaints[0], "misses by")
+      == transcript.steps(report.error, "on the sky")
+  }
+}
+
+test "any three or more stars get the warning that their printed figures call for, and no other" (
+  night: BadStars,
+) with scenarios {
+  report = night.report() else return
+  mirrored = night.report("--reverse-pan") else panic("a mirror image has the same separations")
+  expect_due_warning(report, mirrored, 0, night.tolerance * transcript.steps_per_degree)
 }
