@@ -2,35 +2,16 @@
 import server/scenarios { CommandResult }
 import ./model { Target, TrueMount, counts_per_degree, degrees_apart }
 import ./mount { Readings, Side }
-import ./nights { expect_night, expect_only_one_star, printed_counts, twostar }
+import ./nights {
+  expect_night, expect_only_one_star, plain_answers, plain_night, printed_counts, twostar,
+}
 import ./transcript
 
-// A level mount at 51.5° north, 0.1° west, with pan 0 at azimuth 40°. A separate calculation gave
-// these readings, and the counts 2070.0, 757.6, 3177.9 and 835.4 for the gotos.
-const night = """
-  star Capella 1137 1630 2027-01-07T19:00:00Z
-  star Deneb 7169 1052 2027-01-07T19:04:30Z
-  goto Betelgeuse 2027-01-07T19:10:00Z
-  goto 05h 35m 17.3s -05d 23m 28s 2027-01-07T21:00:00Z
-  """
-
-const on_disk: [(Str, [u8]); 1] = [("night", night)]
-
-const answers = """
-  Sighted Capella.
-  Aligned on Capella and Deneb.
-    Separation:      catalog 78.1863°, expected 78.6187°, measured 78.6157°
-    Pointing error:  pan 0.0014° (0 counts), tilt 0.0014° (0 counts), on the sky 0.0015°
-    Pan axis:        vertical at 51.5102° north, 0.1181° west
-  Betelgeuse at 2027-01-07T19:10:00Z: pan 74.5123° (count 2070), tilt 27.2575° (count 757)
-  05h 35m 17.3s -05d 23m 28s at 2027-01-07T21:00:00Z: pan 114.3904° (count 3178), tilt 30.0591° (count 835)
-
-  """
-
 test "a night's lines come from a file or from standard input" with scenarios {
-  expect twostar("align --counts 10000 night", files: on_disk) == CommandResult { stdout: answers }
-  expect twostar("align --counts 10000", night) == CommandResult { stdout: answers }
-  expect twostar("align --counts 10000 -", night) == CommandResult { stdout: answers }
+  expect twostar("align --counts 10000 night", files: [("night", plain_night)])
+    == CommandResult { stdout: plain_answers }
+  expect twostar("align --counts 10000", plain_night) == CommandResult { stdout: plain_answers }
+  expect twostar("align --counts 10000 -", plain_night) == CommandResult { stdout: plain_answers }
 }
 
 test "the options describe the encoders" with scenarios {
@@ -41,40 +22,14 @@ test "the options describe the encoders" with scenarios {
     ("--tilt-zero 9000", "1137 630", "7169 52", "(count 2070), tilt 351.2575° (count 9757)"),
     ("--tilt-counts 20000", "1137 3260", "7169 2104", "(count 2070), tilt 27.2575° (count 1514)"),
   )
-  input = night.replace("1137 1630", capella).replace("7169 1052", deneb)
+  input = plain_night.replace("1137 1630", capella).replace("7169 1052", deneb)
   result = twostar("align --counts 10000 {options}", input)
   expect result.exit_code == 0 and result.stdout.lines()[5].ends_with(counts)
 }
 
 test "an equatorial mount is told how far its axis is from the pole" with scenarios {
-  expect twostar("align --counts 10000 --mount equatorial night", files: on_disk).stdout
+  expect twostar("align --counts 10000 --mount equatorial", plain_night).stdout
     .contains("38.4898° from the north celestial pole")
-}
-
-test "with Polaris in the pair, only a third star shows that pan counts the wrong way"
-    with scenarios {
-  // This equatorial mount is right on the pole, and its pan counts backward. A separate calculation
-  // gave these readings, and the counts 2630.9 and 1260.5 for Deneb.
-  input = """
-    star Polaris 5409 2483 2027-01-07T19:00:00Z
-    star Capella 6307 1278 2027-01-07T19:02:00Z
-    goto Deneb 2027-01-07T19:15:00Z
-    """
-  (option, from_pole, deneb) = each(
-    ("--reverse-pan", "0.0076°", Readings { pan: 2631, tilt: 1261 }),
-    ("", "0.6674°", Readings { pan: 15, tilt: 1274 }),
-  )
-  result = twostar("align --counts 10000 --mount equatorial {option}", input)
-  expect result.exit_code == 0 and result.stderr == ""
-  expect result.stdout.contains("{from_pole} from the north celestial pole")
-  expect printed_counts(result.stdout.lines()[5]) == deneb
-}
-
-test "a warning goes to standard error, and isn't a failure" with scenarios {
-  warning = "twostar: line 2: warning: the measured separation is off by 0.0030°, and the "
-    + "tolerance is 0.0010°. Check the stars, the readings and the times\n"
-  expect twostar("align --counts 10000 --tolerance 0.001 night", files: on_disk)
-    == CommandResult { stdout: answers, stderr: warning }
 }
 
 test "a pair outside the band gives no gotos" with scenarios {
@@ -88,7 +43,7 @@ test "a pair outside the band gives no gotos" with scenarios {
     twostar: line 4: a goto needs an accepted pair of stars before it
 
     """
-  expect twostar("align --counts 10000 {option} night", files: on_disk)
+  expect twostar("align --counts 10000 {option}", plain_night)
     == CommandResult { exit_code: 1, stdout: "Sighted Capella.\n", stderr: errors }
 }
 
@@ -326,8 +281,8 @@ test "a star that's exactly at the zenith isn't past it" with scenarios {
 
 test "a bad line is reported, and the rest are still answered" with scenarios {
   error = "twostar: line 1: 1h 60m: minutes and seconds have to be under 60\n"
-  expect twostar("align --counts 10000", "star 1h 60m 0d 0 0 now\n{night}")
-    == CommandResult { exit_code: 1, stdout: answers, stderr: error }
+  expect twostar("align --counts 10000", "star 1h 60m 0d 0 0 now\n{plain_night}")
+    == CommandResult { exit_code: 1, stdout: plain_answers, stderr: error }
 }
 
 test "input that ends before the second star is a failure" with scenarios {
@@ -336,11 +291,11 @@ test "input that ends before the second star is a failure" with scenarios {
 }
 
 test "a drop is no mistake, but the input still has to end with an alignment" with scenarios {
-  expect twostar("align --counts 10000", "star Vega 0 0 now\ndrop Vega\n{night}")
-    == CommandResult { stdout: "Sighted Vega.\nDropped Vega.\n{answers}" }
-  expect twostar("align --counts 10000", "{night}\ndrop Deneb") == CommandResult {
+  expect twostar("align --counts 10000", "star Vega 0 0 now\ndrop Vega\n{plain_night}")
+    == CommandResult { stdout: "Sighted Vega.\nDropped Vega.\n{plain_answers}" }
+  expect twostar("align --counts 10000", "{plain_night}\ndrop Deneb") == CommandResult {
     exit_code: 1,
-    stdout: "{answers}Dropped Deneb.\n",
+    stdout: "{plain_answers}Dropped Deneb.\n",
     stderr: "twostar: an alignment needs two star lines\n",
   }
 }
@@ -369,7 +324,7 @@ test "the stars are listed" with scenarios {
 
 test "damaged input is answered or refused, and never crashes" (position: u16, byte: u8?)
     with scenarios {
-  var input = copy night.bytes
+  var input = copy plain_night.bytes
   at = Int(position) % input.size
   if byte is some(new) { input[at] = new } else { input.truncate(at) }
   result = twostar("align --counts 10000", input)

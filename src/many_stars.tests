@@ -133,59 +133,6 @@ test "a star that's pushed out is gone, and two stars use the given zero again" 
   })
 }
 
-test "a slip is named until its star is sighted again" with scenarios {
-  input = """
-    star Capella 3442 1630 2027-01-07T19:00:00Z
-    star Deneb 9475 1052 2027-01-07T19:04:30Z
-    star Dubhe 1851 812 2027-01-07T19:07:00Z
-    star Alpheratz 7829 1601 2027-01-07T19:08:30Z
-    star Betelgeuse 4475 757 2027-01-07T19:10:00Z
-    star Rigel 4896 539 2027-01-07T19:12:00Z
-    star Betelgeuse 4401 773 2027-01-07T19:14:00Z
-    goto Aldebaran 2027-01-07T19:15:00Z
-    """
-  output = """
-    Sighted Capella.
-    Aligned on Capella and Deneb.
-      Separation:      catalog 78.1863°, expected 78.6187°, measured 78.6066°
-      Pointing error:  pan 0.0057° (0 counts), tilt 0.0057° (0 counts), on the sky 0.0060°
-      Pan axis:        vertical at 51.4974° north, 0.1213° west
-    Aligned on Capella, Deneb and Dubhe.
-      Star misses:     Capella 0.0066°, Deneb 0.0097°, Dubhe 0.0127°
-      Tilt zero:       0.0095° (count 0), fitted
-      Pointing error:  pan 0.0121° (0 counts), tilt 0.0084° (0 counts), on the sky 0.0127°
-      Pan axis:        vertical at 51.4977° north, 0.1177° west
-    Aligned on Capella, Deneb, Dubhe and Alpheratz.
-      Star misses:     Capella 0.0061°, Deneb 0.0108°, Dubhe 0.0123°, Alpheratz 0.0026°
-      Tilt zero:       0.0104° (count 0), fitted
-      Pointing error:  pan 0.0126° (0 counts), tilt 0.0083° (0 counts), on the sky 0.0123°
-      Pan axis:        vertical at 51.4975° north, 0.1203° west
-    Aligned on Capella, Deneb, Dubhe, Alpheratz and Betelgeuse.
-      Star misses:     Capella 0.8557°, Deneb 0.5517°, Dubhe 0.9489°, Alpheratz 0.6391°, Betelgeuse 2.0635°
-      Tilt zero:       359.9254° (count 9998), fitted
-      Pointing error:  pan 2.3227° (65 counts), tilt 0.4976° (14 counts), on the sky 2.0635°
-      Pan axis:        vertical at 51.8758° north, 0.2856° east
-    Aligned on Capella, Deneb, Dubhe, Alpheratz, Betelgeuse and Rigel.
-      Star misses:     Capella 0.6514°, Deneb 0.3769°, Dubhe 0.7078°, Alpheratz 0.4676°, Betelgeuse 2.3597°, Rigel 0.8268°
-      Tilt zero:       359.9600° (count 9999), fitted
-      Pointing error:  pan 2.6555° (74 counts), tilt 0.3765° (10 counts), on the sky 2.3597°
-      Pan axis:        vertical at 51.8003° north, 0.1959° east
-    Aligned on Capella, Deneb, Dubhe, Alpheratz, Rigel and Betelgeuse.
-      Star misses:     Capella 0.0058°, Deneb 0.0091°, Dubhe 0.0178°, Alpheratz 0.0073°, Rigel 0.0115°, Betelgeuse 0.0048°
-      Tilt zero:       0.0061° (count 0), fitted
-      Pointing error:  pan 0.0181° (1 count), tilt 0.0092° (0 counts), on the sky 0.0178°
-      Pan axis:        vertical at 51.5032° north, 0.1232° west
-    Aldebaran at 2027-01-07T19:15:00Z: pan 173.1358° (count 4809), tilt 46.0587° (count 1279)
-
-    """
-  errors = """
-    twostar: line 5: warning: Betelgeuse misses by 2.0635°, which is over half the tolerance of 0.5000°. Sight it again, or drop it
-    twostar: line 6: warning: Betelgeuse misses by 2.3597°, which is over half the tolerance of 0.5000°. Sight it again, or drop it
-
-    """
-  expect_night("--counts 10000 --stars 12", input, CommandResult { stdout: output, stderr: errors })
-}
-
 test "dropping the star that slipped restores the alignment" with scenarios {
   input = """
     star Capella 3442 1713 2027-01-07T19:00:00Z
@@ -226,32 +173,6 @@ test "dropping the star that slipped restores the alignment" with scenarios {
 
     """
   expect_night("--counts 10000 --stars 5", input, CommandResult { stdout: output, stderr: errors })
-}
-
-test "a third star shows a wrong-way encoder" with scenarios {
-  input = """
-    star Capella 6558 1630 2027-01-07T19:00:00Z
-    star Deneb 525 1052 2027-01-07T19:04:30Z
-    star Betelgeuse 5625 757 2027-01-07T19:10:01Z
-    """
-  output = """
-    Sighted Capella.
-    Aligned on Capella and Deneb.
-      Separation:      catalog 78.1863°, expected 78.6187°, measured 78.6066°
-      Pointing error:  pan 0.0057° (0 counts), tilt 0.0057° (0 counts), on the sky 0.0060°
-      Pan axis:        vertical at 77.1168° north, 38.0688° east
-    Aligned on Capella, Deneb and Betelgeuse.
-      Star misses:     Capella 11.3789°, Deneb 7.6493°, Betelgeuse 12.1887°
-      Tilt zero:       358.8459° (count 9968), fitted
-      Pointing error:  pan 22.6841° (630 counts), tilt 4.1263° (115 counts), on the sky 12.1887°
-      Pan axis:        vertical at 70.4210° north, 28.8986° east
-
-    """
-  errors = """
-    twostar: line 3: warning: a star misses by 12.1887°, which is over half the tolerance of 0.5000°. An encoder may count the wrong way, so try adding or removing either --reverse-pan or --reverse-tilt. A slip can look the same, so check on another star, well off the line of the kept ones
-
-    """
-  expect_night("--counts 10000 --stars 3", input, CommandResult { stdout: output, stderr: errors })
 }
 
 test "the zero is as given until the pans are far enough apart" with scenarios {
@@ -295,33 +216,6 @@ test "the zero is as given until the pans are far enough apart" with scenarios {
     input,
     CommandResult { stdout: output, stderr: errors },
   )
-}
-
-test "a zero that's over 10° out is blamed" with scenarios {
-  input = """
-    star Capella 3442 1230 2027-01-07T19:00:00Z
-    star Deneb 9475 652 2027-01-07T19:04:30Z
-    star Betelgeuse 4375 357 2027-01-07T19:10:00Z
-    """
-  output = """
-    Sighted Capella.
-    Aligned on Capella and Deneb.
-      Separation:      catalog 78.1863°, expected 78.6187°, measured 104.1866°
-      Pointing error:  pan 12.4856° (347 counts), tilt 11.2820° (313 counts), on the sky 12.7840°
-      Pan axis:        vertical at 42.1479° north, 2.8793° west
-    Aligned on Capella, Deneb and Betelgeuse.
-      Star misses:     Capella 2.4163°, Deneb 5.6121°, Betelgeuse 3.3000°
-      Tilt zero:       350.0000° (count 9722), fitted
-      Pointing error:  pan 1.8031° (50 counts), tilt 5.4205° (151 counts), on the sky 5.6121°
-      Pan axis:        vertical at 50.1131° north, 3.1089° west
-
-    """
-  errors = """
-    twostar: line 2: warning: the measured separation is off by 25.5679°, and the tolerance is 0.5000°. Check the stars, the readings and the times
-    twostar: line 3: warning: a star misses by 5.6121°, which is over half the tolerance of 0.5000°. Check --tilt-zero, since the fitted zero is a full 10° from it
-
-    """
-  expect_night("--counts 10000 --stars 3", input, CommandResult { stdout: output, stderr: errors })
 }
 
 // Whether some three stars are plainly in the band in all three pairs, with pans plainly 60° apart.

@@ -4,6 +4,26 @@ import ./main
 import ./mount { Readings }
 import ./transcript
 
+// A level mount at 51.5° north, 0.1° west, with pan 0 at azimuth 40°. A separate calculation gave
+// these readings, and the counts 2070.0, 757.6, 3177.9 and 835.4 for the gotos.
+pub const plain_night = """
+  star Capella 1137 1630 2027-01-07T19:00:00Z
+  star Deneb 7169 1052 2027-01-07T19:04:30Z
+  goto Betelgeuse 2027-01-07T19:10:00Z
+  goto 05h 35m 17.3s -05d 23m 28s 2027-01-07T21:00:00Z
+  """
+
+pub const plain_answers = """
+  Sighted Capella.
+  Aligned on Capella and Deneb.
+    Separation:      catalog 78.1863°, expected 78.6187°, measured 78.6157°
+    Pointing error:  pan 0.0014° (0 counts), tilt 0.0014° (0 counts), on the sky 0.0015°
+    Pan axis:        vertical at 51.5102° north, 0.1181° west
+  Betelgeuse at 2027-01-07T19:10:00Z: pan 74.5123° (count 2070), tilt 27.2575° (count 757)
+  05h 35m 17.3s -05d 23m 28s at 2027-01-07T21:00:00Z: pan 114.3904° (count 3178), tilt 30.0591° (count 835)
+
+  """
+
 // Each run has a machine of its own, whose disk holds just `files`.
 pub fn twostar(arguments: Str, input: [u8] = [], files: [(Str, [u8])] = []) -> CommandResult {
   var ended: CommandResult? = none

@@ -1,10 +1,62 @@
-// Mistakes that would send a goto far astray, through the real main on a simulated machine.
+// Whole nights that get a warning, or whose mistake is too well hidden to get one.
 import server/scenarios { CommandResult }
 import ./bad_sightings { BadPair, BadStars }
 import ./model { Target, TrueMount, counts_per_degree, distinct }
-import ./mount { Side }
-import ./nights { Report, expect_night, twostar }
+import ./mount { Readings, Side }
+import ./nights { Report, expect_night, plain_answers, plain_night, printed_counts, twostar }
 import ./transcript
+
+test "a warning goes to standard error, and isn't a failure" with scenarios {
+  warning = "twostar: line 2: warning: the measured separation is off by 0.0030°, and the "
+    + "tolerance is 0.0010°. Check the stars, the readings and the times\n"
+  expect twostar("align --counts 10000 --tolerance 0.001", plain_night)
+    == CommandResult { stdout: plain_answers, stderr: warning }
+}
+
+test "with Polaris in the pair, only a third star shows that pan counts the wrong way"
+    with scenarios {
+  // This equatorial mount is right on the pole, and its pan counts backward. A separate calculation
+  // gave these readings, and the counts 2630.9 and 1260.5 for Deneb.
+  input = """
+    star Polaris 5409 2483 2027-01-07T19:00:00Z
+    star Capella 6307 1278 2027-01-07T19:02:00Z
+    goto Deneb 2027-01-07T19:15:00Z
+    """
+  (option, from_pole, deneb) = each(
+    ("--reverse-pan", "0.0076°", Readings { pan: 2631, tilt: 1261 }),
+    ("", "0.6674°", Readings { pan: 15, tilt: 1274 }),
+  )
+  result = twostar("align --counts 10000 --mount equatorial {option}", input)
+  expect result.exit_code == 0 and result.stderr == ""
+  expect result.stdout.contains("{from_pole} from the north celestial pole")
+  expect printed_counts(result.stdout.lines()[5]) == deneb
+}
+
+test "a third star shows a wrong-way encoder" with scenarios {
+  input = """
+    star Capella 6558 1630 2027-01-07T19:00:00Z
+    star Deneb 525 1052 2027-01-07T19:04:30Z
+    star Betelgeuse 5625 757 2027-01-07T19:10:01Z
+    """
+  output = """
+    Sighted Capella.
+    Aligned on Capella and Deneb.
+      Separation:      catalog 78.1863°, expected 78.6187°, measured 78.6066°
+      Pointing error:  pan 0.0057° (0 counts), tilt 0.0057° (0 counts), on the sky 0.0060°
+      Pan axis:        vertical at 77.1168° north, 38.0688° east
+    Aligned on Capella, Deneb and Betelgeuse.
+      Star misses:     Capella 11.3789°, Deneb 7.6493°, Betelgeuse 12.1887°
+      Tilt zero:       358.8459° (count 9968), fitted
+      Pointing error:  pan 22.6841° (630 counts), tilt 4.1263° (115 counts), on the sky 12.1887°
+      Pan axis:        vertical at 70.4210° north, 28.8986° east
+
+    """
+  errors = """
+    twostar: line 3: warning: a star misses by 12.1887°, which is over half the tolerance of 0.5000°. An encoder may count the wrong way, so try adding or removing either --reverse-pan or --reverse-tilt. A slip can look the same, so check on another star, well off the line of the kept ones
+
+    """
+  expect_night("--counts 10000 --stars 3", input, CommandResult { stdout: output, stderr: errors })
+}
 
 test "a slip can look like a wrong-way encoder, so that warning asks for another star"
     with scenarios {
@@ -67,7 +119,7 @@ test "stars in a line get a warning when an encoder counts the wrong way" with s
   expect_night("--counts 10000 --stars 3", input, CommandResult { stdout: output, stderr: errors })
 }
 
-test "they get it with the encoders right too, since they fit both ways" with scenarios {
+test "stars in a line get the wrong-way warning even if the encoders are right" with scenarios {
   input = """
     star Castor 3578 1766 2027-01-08T02:03Z
     star Sirius 3977 400 2027-01-08T02:06Z
@@ -96,6 +148,33 @@ test "they get it with the encoders right too, since they fit both ways" with sc
     stdout: output,
     stderr: errors,
   })
+}
+
+test "a zero that's over 10° out is blamed" with scenarios {
+  input = """
+    star Capella 3442 1230 2027-01-07T19:00:00Z
+    star Deneb 9475 652 2027-01-07T19:04:30Z
+    star Betelgeuse 4375 357 2027-01-07T19:10:00Z
+    """
+  output = """
+    Sighted Capella.
+    Aligned on Capella and Deneb.
+      Separation:      catalog 78.1863°, expected 78.6187°, measured 104.1866°
+      Pointing error:  pan 12.4856° (347 counts), tilt 11.2820° (313 counts), on the sky 12.7840°
+      Pan axis:        vertical at 42.1479° north, 2.8793° west
+    Aligned on Capella, Deneb and Betelgeuse.
+      Star misses:     Capella 2.4163°, Deneb 5.6121°, Betelgeuse 3.3000°
+      Tilt zero:       350.0000° (count 9722), fitted
+      Pointing error:  pan 1.8031° (50 counts), tilt 5.4205° (151 counts), on the sky 5.6121°
+      Pan axis:        vertical at 50.1131° north, 3.1089° west
+
+    """
+  errors = """
+    twostar: line 2: warning: the measured separation is off by 25.5679°, and the tolerance is 0.5000°. Check the stars, the readings and the times
+    twostar: line 3: warning: a star misses by 5.6121°, which is over half the tolerance of 0.5000°. Check --tilt-zero, since the fitted zero is a full 10° from it
+
+    """
+  expect_night("--counts 10000 --stars 3", input, CommandResult { stdout: output, stderr: errors })
 }
 
 test "a zero that stops at its limit gets a warning, though the stars fit" with scenarios {
@@ -145,6 +224,59 @@ test "a zero that stops at its limit gets a warning, though the stars fit" with 
   })
 }
 
+test "a slip is named until its star is sighted again" with scenarios {
+  input = """
+    star Capella 3442 1630 2027-01-07T19:00:00Z
+    star Deneb 9475 1052 2027-01-07T19:04:30Z
+    star Dubhe 1851 812 2027-01-07T19:07:00Z
+    star Alpheratz 7829 1601 2027-01-07T19:08:30Z
+    star Betelgeuse 4475 757 2027-01-07T19:10:00Z
+    star Rigel 4896 539 2027-01-07T19:12:00Z
+    star Betelgeuse 4401 773 2027-01-07T19:14:00Z
+    goto Aldebaran 2027-01-07T19:15:00Z
+    """
+  output = """
+    Sighted Capella.
+    Aligned on Capella and Deneb.
+      Separation:      catalog 78.1863°, expected 78.6187°, measured 78.6066°
+      Pointing error:  pan 0.0057° (0 counts), tilt 0.0057° (0 counts), on the sky 0.0060°
+      Pan axis:        vertical at 51.4974° north, 0.1213° west
+    Aligned on Capella, Deneb and Dubhe.
+      Star misses:     Capella 0.0066°, Deneb 0.0097°, Dubhe 0.0127°
+      Tilt zero:       0.0095° (count 0), fitted
+      Pointing error:  pan 0.0121° (0 counts), tilt 0.0084° (0 counts), on the sky 0.0127°
+      Pan axis:        vertical at 51.4977° north, 0.1177° west
+    Aligned on Capella, Deneb, Dubhe and Alpheratz.
+      Star misses:     Capella 0.0061°, Deneb 0.0108°, Dubhe 0.0123°, Alpheratz 0.0026°
+      Tilt zero:       0.0104° (count 0), fitted
+      Pointing error:  pan 0.0126° (0 counts), tilt 0.0083° (0 counts), on the sky 0.0123°
+      Pan axis:        vertical at 51.4975° north, 0.1203° west
+    Aligned on Capella, Deneb, Dubhe, Alpheratz and Betelgeuse.
+      Star misses:     Capella 0.8557°, Deneb 0.5517°, Dubhe 0.9489°, Alpheratz 0.6391°, Betelgeuse 2.0635°
+      Tilt zero:       359.9254° (count 9998), fitted
+      Pointing error:  pan 2.3227° (65 counts), tilt 0.4976° (14 counts), on the sky 2.0635°
+      Pan axis:        vertical at 51.8758° north, 0.2856° east
+    Aligned on Capella, Deneb, Dubhe, Alpheratz, Betelgeuse and Rigel.
+      Star misses:     Capella 0.6514°, Deneb 0.3769°, Dubhe 0.7078°, Alpheratz 0.4676°, Betelgeuse 2.3597°, Rigel 0.8268°
+      Tilt zero:       359.9600° (count 9999), fitted
+      Pointing error:  pan 2.6555° (74 counts), tilt 0.3765° (10 counts), on the sky 2.3597°
+      Pan axis:        vertical at 51.8003° north, 0.1959° east
+    Aligned on Capella, Deneb, Dubhe, Alpheratz, Rigel and Betelgeuse.
+      Star misses:     Capella 0.0058°, Deneb 0.0091°, Dubhe 0.0178°, Alpheratz 0.0073°, Rigel 0.0115°, Betelgeuse 0.0048°
+      Tilt zero:       0.0061° (count 0), fitted
+      Pointing error:  pan 0.0181° (1 count), tilt 0.0092° (0 counts), on the sky 0.0178°
+      Pan axis:        vertical at 51.5032° north, 0.1232° west
+    Aldebaran at 2027-01-07T19:15:00Z: pan 173.1358° (count 4809), tilt 46.0587° (count 1279)
+
+    """
+  errors = """
+    twostar: line 5: warning: Betelgeuse misses by 2.0635°, which is over half the tolerance of 0.5000°. Sight it again, or drop it
+    twostar: line 6: warning: Betelgeuse misses by 2.3597°, which is over half the tolerance of 0.5000°. Sight it again, or drop it
+
+    """
+  expect_night("--counts 10000 --stars 12", input, CommandResult { stdout: output, stderr: errors })
+}
+
 test "a time that's an hour late puts an equatorial mount's axis far from the pole" with scenarios {
   input = """
     star Canopus 1808 8536 2027-01-08T03:35Z
@@ -171,7 +303,7 @@ test "a time that's an hour late puts an equatorial mount's axis far from the po
   })
 }
 
-test "an axis that's nearer the south pole gets that warning too" with scenarios {
+test "an equatorial mount's axis that's nearer the south pole gets a warning" with scenarios {
   input = """
     star Rigel 223 9765 2027-01-08T12:00:00Z
     star Regulus 2247 307 2027-01-08T12:03:00Z
@@ -197,7 +329,7 @@ test "an axis that's nearer the south pole gets that warning too" with scenarios
   })
 }
 
-test "three stars that fit get the warning about the pole too" with scenarios {
+test "three stars get the warning about the pole even though they fit" with scenarios {
   input = """
     star Capella 9503 1148 2027-01-08T12:00:00Z
     star Rigel 9843 9675 2027-01-08T12:03:00Z
