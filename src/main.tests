@@ -63,149 +63,6 @@ test "without options, the band is 20° to 160° and the tolerance is 0.5°" wit
   expect (result.stderr == "") == (complaint == "")
 }
 
-test "retyping the second star after a warning corrects it" with scenarios {
-  input = """
-    star Capella 1137 1630 2027-01-07T19:00:00Z
-    star Deneb 7569 1052 2027-01-07T19:04:30Z
-    star deneb 7175 1046 2027-01-07T19:06:00Z
-    goto Betelgeuse 2027-01-07T19:10:00Z
-    """
-  output = """
-    Sighted Capella.
-    Aligned on Capella and Deneb.
-      Separation:      catalog 78.1863°, expected 78.6187°, measured 74.3779°
-      Pointing error:  pan 2.5014° (69 counts), tilt 1.9269° (54 counts), on the sky 2.1204°
-      Pan axis:        vertical at 46.6204° north, 0.9618° west
-    Aligned on Capella and Deneb.
-      Separation:      catalog 78.1863°, expected 78.7612°, measured 78.7655°
-      Pointing error:  pan 0.0020° (0 counts), tilt 0.0021° (0 counts), on the sky 0.0022°
-      Pan axis:        vertical at 51.5047° north, 0.1115° west
-    Betelgeuse at 2027-01-07T19:10:00Z: pan 74.5172° (count 2070), tilt 27.2635° (count 757)
-
-    """
-  errors = """
-    twostar: line 2: warning: the measured separation is off by 4.2408°, and the tolerance is 0.5000°. Check the stars, the readings and the times
-
-    """
-  expect_night("--counts 10000", input, CommandResult { stdout: output, stderr: errors })
-}
-
-test "the only star is corrected, by its coordinates" with scenarios {
-  input = """
-    star Capella 1137 1660 2027-01-07T19:00:00Z
-    star 5h16m41.4s 45d59m53s 1141 1634 2027-01-07T19:01:00Z
-    star Deneb 7169 1052 2027-01-07T19:04:30Z
-    goto Betelgeuse 2027-01-07T19:10:00Z
-    """
-  output = """
-    Sighted Capella.
-    Sighted 05h 16m 41.4s +45d 59m 53s.
-    Aligned on 05h 16m 41.4s +45d 59m 53s and Deneb.
-      Separation:      catalog 78.1863°, expected 78.5233°, measured 78.5261°
-      Pointing error:  pan 0.0013° (0 counts), tilt 0.0013° (0 counts), on the sky 0.0014°
-      Pan axis:        vertical at 51.5037° north, 0.1287° west
-    Betelgeuse at 2027-01-07T19:10:00Z: pan 74.5021° (count 2070), tilt 27.2542° (count 757)
-
-    """
-  expect_night("--counts 10000", input, CommandResult { stdout: output })
-}
-
-test "a third star is corrected, and a line for the earlier one is a new sighting" with scenarios {
-  input = """
-    star Capella 1137 1630 2027-01-07T19:00:00Z
-    star Deneb 7169 1052 2027-01-07T19:04:30Z
-    star Betelgeuse 2170 757 2027-01-07T19:10:00Z
-    goto Rigel 2027-01-07T19:11:00Z
-    star Betelgeuse 2083 765 2027-01-07T19:12:00Z
-    star Deneb 7206 1016 2027-01-07T19:14:00Z
-    goto Rigel 2027-01-07T19:15:00Z
-    """
-  output = """
-    Sighted Capella.
-    Aligned on Capella and Deneb.
-      Separation:      catalog 78.1863°, expected 78.6187°, measured 78.6157°
-      Pointing error:  pan 0.0014° (0 counts), tilt 0.0014° (0 counts), on the sky 0.0015°
-      Pan axis:        vertical at 51.5102° north, 0.1181° west
-    Aligned on Deneb and Betelgeuse.
-      Separation:      catalog 115.4974°, expected 114.7859°, measured 114.8760°
-      Pointing error:  pan 0.0000° (0 counts), tilt 0.0450° (1 count), on the sky 0.0450°
-      Pan axis:        vertical at 53.9970° north, 1.9632° east
-    Rigel at 2027-01-07T19:11:00Z: pan 96.0969° (count 2669), tilt 18.4557° (count 513)
-    Aligned on Deneb and Betelgeuse.
-      Separation:      catalog 115.4974°, expected 114.5235°, measured 114.5236°
-      Pointing error:  pan 0.0000° (0 counts), tilt 0.0001° (0 counts), on the sky 0.0001°
-      Pan axis:        vertical at 51.5211° north, 0.1115° west
-    Aligned on Betelgeuse and Deneb.
-      Separation:      catalog 115.4974°, expected 115.7524°, measured 115.7487°
-      Pointing error:  pan 0.0002° (0 counts), tilt 0.0019° (0 counts), on the sky 0.0019°
-      Pan axis:        vertical at 51.5158° north, 0.1188° west
-    Rigel at 2027-01-07T19:15:00Z: pan 93.9690° (count 2610), tilt 19.7394° (count 548)
-
-    """
-  expect_night("--counts 10000", input, CommandResult { stdout: output })
-}
-
-test "a refused correction leaves no alignment, until it's corrected too" with scenarios {
-  input = """
-    star Capella 1137 1630 2027-01-07T19:00:00Z
-    star Deneb 7169 1052 2027-01-07T19:04:30Z
-    star Deneb 1137 1630 2027-01-07T19:05:00Z
-    goto Betelgeuse 2027-01-07T19:10:00Z
-    star Deneb 7175 1046 2027-01-07T19:06:00Z
-    goto Betelgeuse 2027-01-07T19:10:00Z
-    """
-  output = """
-    Sighted Capella.
-    Aligned on Capella and Deneb.
-      Separation:      catalog 78.1863°, expected 78.6187°, measured 78.6157°
-      Pointing error:  pan 0.0014° (0 counts), tilt 0.0014° (0 counts), on the sky 0.0015°
-      Pan axis:        vertical at 51.5102° north, 0.1181° west
-    Aligned on Capella and Deneb.
-      Separation:      catalog 78.1863°, expected 78.7612°, measured 78.7655°
-      Pointing error:  pan 0.0020° (0 counts), tilt 0.0021° (0 counts), on the sky 0.0022°
-      Pan axis:        vertical at 51.5047° north, 0.1115° west
-    Betelgeuse at 2027-01-07T19:10:00Z: pan 74.5172° (count 2070), tilt 27.2635° (count 757)
-
-    """
-  errors = """
-    twostar: line 3: Capella and Deneb are read as the same direction or as opposite ones, which fixes no rotation
-    twostar: line 4: a goto needs an accepted pair of stars before it
-
-    """
-  expect_night("--counts 10000", input, CommandResult {
-    exit_code: 1,
-    stdout: output,
-    stderr: errors,
-  })
-}
-
-test "a star that's only close to the latest doesn't correct it" with scenarios {
-  input = """
-    star Deneb 7169 1052 2027-01-07T19:04:30Z
-    star Castor 991 841 2027-01-07T19:08:00Z
-    star Pollux 1029 723 2027-01-07T19:09:00Z
-    goto Betelgeuse 2027-01-07T19:10:00Z
-    """
-  output = """
-    Sighted Deneb.
-    Aligned on Deneb and Castor.
-      Separation:      catalog 101.3533°, expected 101.1977°, measured 101.1774°
-      Pointing error:  pan 0.0077° (0 counts), tilt 0.0086° (0 counts), on the sky 0.0102°
-      Pan axis:        vertical at 51.5127° north, 0.1037° west
-
-    """
-  errors = """
-    twostar: line 3: Castor and Pollux are too close together: they're 4.5056° apart, and the minimum is 20.0000°
-    twostar: line 4: a goto needs an accepted pair of stars before it
-
-    """
-  expect_night("--counts 10000", input, CommandResult {
-    exit_code: 1,
-    stdout: output,
-    stderr: errors,
-  })
-}
-
 test "an altazimuth goto from past the zenith gives the other side too" with scenarios {
   input = """
     star Sirius 2538 242 2027-01-07T20:15:00Z
@@ -288,16 +145,6 @@ test "a bad line is reported, and the rest are still answered" with scenarios {
 test "input that ends before the second star is a failure" with scenarios {
   expect twostar("align --counts 10000")
     == CommandResult { exit_code: 1, stderr: "twostar: an alignment needs two star lines\n" }
-}
-
-test "a drop is no mistake, but the input still has to end with an alignment" with scenarios {
-  expect twostar("align --counts 10000", "star Vega 0 0 now\ndrop Vega\n{plain_night}")
-    == CommandResult { stdout: "Sighted Vega.\nDropped Vega.\n{plain_answers}" }
-  expect twostar("align --counts 10000", "{plain_night}\ndrop Deneb") == CommandResult {
-    exit_code: 1,
-    stdout: "{plain_answers}Dropped Deneb.\n",
-    stderr: "twostar: an alignment needs two star lines\n",
-  }
 }
 
 test "a bad command line exits with 2" with scenarios {

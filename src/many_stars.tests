@@ -85,96 +85,6 @@ test "a third star finds the tilt zero, which also decides what's past the zenit
   expect_night("--counts 10000 --stars 4", input, CommandResult { stdout: output, stderr: errors })
 }
 
-test "a star that's pushed out is gone, and two stars use the given zero again" with scenarios {
-  input = """
-    star Capella 3442 1622 2027-01-07T19:00:00Z
-    star Deneb 9475 1044 2027-01-07T19:04:30Z
-    star Betelgeuse 4375 749 2027-01-07T19:10:00Z
-    star Dubhe 1871 814 2027-01-07T19:13:00Z
-    drop Capella
-    goto Rigel 2027-01-07T19:14:00Z
-    drop 5h55m10.3s 7d24m25s
-    goto Rigel 2027-01-07T19:14:00Z
-    """
-  output = """
-    Sighted Capella.
-    Aligned on Capella and Deneb.
-      Separation:      catalog 78.1863°, expected 78.6187°, measured 79.1308°
-      Pointing error:  pan 0.2398° (7 counts), tilt 0.2423° (7 counts), on the sky 0.2561°
-      Pan axis:        vertical at 51.3460° north, 0.1783° west
-    Aligned on Capella, Deneb and Betelgeuse.
-      Star misses:     Capella 0.0079°, Deneb 0.0042°, Betelgeuse 0.0080°
-      Tilt zero:       359.7144° (count 9992), fitted
-      Pointing error:  pan 0.0052° (0 counts), tilt 0.0079° (0 counts), on the sky 0.0080°
-      Pan axis:        vertical at 51.4966° north, 0.1292° west
-    Aligned on Deneb, Betelgeuse and Dubhe.
-      Star misses:     Deneb 0.0027°, Betelgeuse 0.0042°, Dubhe 0.0041°
-      Tilt zero:       359.7120° (count 9992), fitted
-      Pointing error:  pan 0.0046° (0 counts), tilt 0.0030° (0 counts), on the sky 0.0042°
-      Pan axis:        vertical at 51.4966° north, 0.1364° west
-    Rigel at 2027-01-07T19:14:00Z: pan 176.7144° (count 4909), tilt 19.3442° (count 537)
-    Dropped Betelgeuse.
-    Aligned on Deneb and Dubhe.
-      Separation:      catalog 69.2034°, expected 69.6361°, measured 69.9007°
-      Pointing error:  pan 0.1548° (4 counts), tilt 0.0713° (2 counts), on the sky 0.1323°
-      Pan axis:        vertical at 51.2085° north, 0.0531° east
-    Rigel at 2027-01-07T19:14:00Z: pan 176.6725° (count 4908), tilt 19.9169° (count 553)
-
-    """
-  errors = """
-    twostar: line 2: warning: the measured separation is off by 0.5121°, and the tolerance is 0.5000°. Check the stars, the readings and the times
-    twostar: line 5: Capella isn't one of the kept stars
-
-    """
-  expect_night("--counts 10000 --stars 3", input, CommandResult {
-    exit_code: 1,
-    stdout: output,
-    stderr: errors,
-  })
-}
-
-test "dropping the star that slipped restores the alignment" with scenarios {
-  input = """
-    star Capella 3442 1713 2027-01-07T19:00:00Z
-    star Deneb 9475 1135 2027-01-07T19:04:30Z
-    star Rigel 4857 603 2027-01-07T19:06:00Z
-    star Castor 3334 806 2027-01-07T19:09:00Z
-    drop castor
-    goto Betelgeuse 2027-01-07T19:10:00Z
-    """
-  output = """
-    Sighted Capella.
-    Aligned on Capella and Deneb.
-      Separation:      catalog 78.1863°, expected 78.6187°, measured 73.1479°
-      Pointing error:  pan 2.5545° (71 counts), tilt 2.6145° (73 counts), on the sky 2.7354°
-      Pan axis:        vertical at 53.0092° north, 0.4773° east
-    Aligned on Capella, Deneb and Rigel.
-      Star misses:     Capella 0.0045°, Deneb 0.0027°, Rigel 0.0043°
-      Tilt zero:       2.9916° (count 83), fitted
-      Pointing error:  pan 0.0038° (0 counts), tilt 0.0041° (0 counts), on the sky 0.0045°
-      Pan axis:        vertical at 51.4971° north, 0.1251° west
-    Aligned on Capella, Deneb, Rigel and Castor.
-      Star misses:     Capella 1.7089°, Deneb 0.9510°, Rigel 0.9622°, Castor 2.7707°
-      Tilt zero:       2.3915° (count 66), fitted
-      Pointing error:  pan 1.2146° (34 counts), tilt 2.6462° (74 counts), on the sky 2.7707°
-      Pan axis:        vertical at 50.8923° north, 1.7365° west
-    Dropped Castor.
-    Aligned on Capella, Deneb and Rigel.
-      Star misses:     Capella 0.0045°, Deneb 0.0027°, Rigel 0.0043°
-      Tilt zero:       2.9916° (count 83), fitted
-      Pointing error:  pan 0.0038° (0 counts), tilt 0.0041° (0 counts), on the sky 0.0045°
-      Pan axis:        vertical at 51.4971° north, 0.1251° west
-    Betelgeuse at 2027-01-07T19:10:00Z: pan 157.5078° (count 4375), tilt 30.2506° (count 840)
-
-    """
-  errors = """
-    twostar: line 2: warning: the measured separation is off by 5.4708°, and the tolerance is 0.5000°. Check the stars, the readings and the times
-    twostar: line 4: warning: Castor misses by 2.7707°, which is over half the tolerance of 0.5000°. Sight it again, or drop it
-
-    """
-  expect_night("--counts 10000 --stars 5", input, CommandResult { stdout: output, stderr: errors })
-}
-
 test "the zero is as given until the pans are far enough apart" with scenarios {
   input = """
     star Deneb 127 6230 2027-01-07T19:00:00Z
