@@ -84,7 +84,9 @@ test "exact stars give back their tilt correction" (turn: Turn) {
   expect (correction_for(turn, each(0, 45, 80), needed) - needed).abs() < 1e-11
 }
 
-test "if that's out of range they get the better end, which may be the further one" (turn: Turn) {
+test "a correction that's out of range gives the better end, which may be the further one" (
+  turn: Turn,
+) {
   expect correction_for(turn, each(0, 45), -0.2) == -0.1
 
   // These stars are 10° from the axis. The ends put them 4.3° short of it, or 7.2° past it.

@@ -66,7 +66,7 @@ test "the tilt zero needs two pans that are 60° apart, the short way around" {
   expect not can_fit([(0, 0), (30, 800), (60, 1666)], counts_per_turn: 10_000)
 }
 
-test "and they have to be among three stars that are accepted in all three pairs" {
+test "the tilt zero needs its wide pans among three stars that are accepted in all three pairs" {
   expect not can_fit([(0, 0), (90, 90)])
   expect not can_fit([(0, 0), (90, 90), (each(10, 100), 130)])
   expect not can_fit([(0, 0), (10, 90), (90, 130)])

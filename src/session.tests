@@ -282,7 +282,7 @@ test "three stars are accepted if any pair of them is" {
     .ends_with("pan 30.0000° (count 300), tilt 40.0000° (count 400)\n")
 }
 
-test "with no such pair they're refused, and are still kept" {
+test "three stars with no accepted pair are refused, and are still kept" {
   var session = start(limit: 4)
   for line in ["star Vega 0 0 now", "star Castor 0 0 now"] { _ = session.type_in(line) }
   expect session.type_in("star Pollux 0 0 now") == Reply {

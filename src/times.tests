@@ -7,7 +7,7 @@ test "a full time may leave out its seconds" {
     == FullTime { moment: moment("2027-01-07T21:30:00Z") - offset * 1m, offset }
 }
 
-test "it needs its date, its minutes and its offset, and only seconds have a fraction" {
+test "a full time needs its date, its minutes and its offset, and only seconds have a fraction" {
   word = each(
     "",
     "21:30+01:00",
@@ -26,7 +26,7 @@ test "it needs its date, its minutes and its offset, and only seconds have a fra
   expect parse_full(word) is none
 }
 
-test "its seconds may have a fraction, or be a leap second" {
+test "a full time's seconds may have a fraction, or be a leap second" {
   word = each("2027-01-07T21:30:15.1234567+01:00", "2016-12-31T23:59:60Z")
   expect parse_full(word)?.moment == moment(word)
 }
@@ -38,7 +38,7 @@ test "a time of day is from 00:00 to 23:59:59" {
   expect parse_time_of_day("{word}:{second.zero_pad(2)}") == TimeOfDay.of(hour, minute, second)
 }
 
-test "it has two digits in each field, and no fraction or offset" {
+test "a time of day has two digits in each field, and no fraction or offset" {
   word = each(
     "21",
     "9:30",
@@ -63,7 +63,7 @@ fn placed(typed: Str, by: Str) -> Moment? {
   full.moment_showing(parse_time_of_day(typed) else panic("{typed} isn't a time of day"))
 }
 
-test "it's from 6 hours before the full time to under 18 hours after it" {
+test "a time of day is from 6 hours before the full time to under 18 hours after it" {
   (full, typed, meant) = each(
     ("2027-01-07T20:04:30+01:00", "00:30", "2027-01-08T00:30:00+01:00"),
     ("2027-01-07T20:04:30+01:00", "20:04:30", "2027-01-07T20:04:30+01:00"),
@@ -76,14 +76,14 @@ test "it's from 6 hours before the full time to under 18 hours after it" {
   expect placed(typed, by: full) == moment(meant)
 }
 
-test "it stays within the years that a full time can have" {
+test "a time of day stays within the years that a full time can have" {
   expect placed("23:59:59", by: "9999-12-31T23:00Z") == moment("9999-12-31T23:59:59Z")
   expect placed("00:00", by: "9999-12-31T23:00Z") is none
   expect placed("00:00", by: "0000-01-01T01:00Z") == moment("0000-01-01T00:00:00Z")
   expect placed("23:59:59", by: "0000-01-01T01:00Z") is none
 }
 
-test "it's the one of three days' times, written in full, that's in that span" (
+test "a time of day is the one of three days' times, written in full, that's from -6h to 18h on" (
   seconds: i32,
   offset: Offset,
   typed: TimeOfDay,

@@ -433,8 +433,9 @@ test "whatever the mistake, advice to reverse an encoder asks for another star" 
   }
 }
 
-test "after three or more good sightings, a wrong-way encoder always gets a warning" (night: Night)
-    with scenarios {
+test "after three or more good sightings, one wrong-way encoder always gets a warning" (
+  night: Night,
+) with scenarios {
   mistakes = each(Mistakes { is_pan_wrong_way: true }, Mistakes { is_tilt_wrong_way: true })
   warning = night.warning(mistakes) else return
   expect warning.contains("wrong way")
