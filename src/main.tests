@@ -1,6 +1,6 @@
 // The command line, the input and the exit codes. Other whole nights are filed by their subject.
 import server/scenarios { CommandResult }
-import ./nights { plain_answers, plain_night, twostar }
+import ./nights { expect_night, plain_answers, plain_night, twostar }
 
 test "a night's lines come from a file or from standard input" with scenarios {
   expect twostar("align --counts 10000 night", files: [("night", plain_night)])
@@ -43,10 +43,68 @@ test "without options, the band is 20° to 160° and the tolerance is 0.5°" wit
   expect (result.stderr == "") == (complaint == "")
 }
 
+test "the options set the band and the tolerance" with scenarios {
+  input = """
+    star Deneb 7169 1052 2027-01-07T19:04:30Z
+    star Castor 991 841 2027-01-07T19:08:00Z
+    star Pollux 1029 723 2027-01-07T19:09:00Z
+    goto Betelgeuse 19:10
+    """
+  output = """
+    Sighted Deneb.
+    Aligned on Castor and Pollux.
+      Separation:      catalog 4.5056°, expected 4.3982°, measured 4.4158°
+      Pointing error:  pan 0.0028° (0 counts), tilt 0.0085° (0 counts), on the sky 0.0088°
+      Pan axis:        vertical at 51.5213° north, 0.1070° west
+    Betelgeuse at 2027-01-07T19:10:00Z: pan 74.5081° (count 2070), tilt 27.2592° (count 757)
+
+    """
+  errors = """
+    twostar: line 2: Deneb and Castor are too near opposite: they're 101.3533° apart, and the maximum is 100.0000°
+    twostar: line 3: warning: the measured separation is off by 0.0176°, and the tolerance is 0.0050°. Check the stars, the readings and the times
+
+    """
+  expect_night(
+    "--counts 10000 --min-separation 4 --max-separation 100 --tolerance 0.005",
+    input,
+    CommandResult { exit_code: 1, stdout: output, stderr: errors },
+  )
+}
+
 test "a bad line is reported, and the rest are still answered" with scenarios {
   error = "twostar: line 1: 1h 60m: minutes and seconds have to be under 60\n"
   expect twostar("align --counts 10000", "star 1h 60m 0d 0 0 now\n{plain_night}")
     == CommandResult { exit_code: 1, stdout: plain_answers, stderr: error }
+}
+
+test "a file may have comments, blank lines and mistakes" with scenarios {
+  input = """
+    # Tonight's list
+    star Capella 1137 1630 2027-01-07T19:00:00Z
+
+    star Deneb 7169 10000 2027-01-07T19:04:30Z
+    star Deneb 7169 1052 2027-01-07T19:04:30Z  # centred again
+    goto 5h35.3m -5°23' 21:00
+    goto 5h 60m -5d 21:00
+    goto 83.82d -5.39d 21:00
+    """
+  output = """
+    Sighted Capella.
+    Aligned on Capella and Deneb.
+      Separation:      catalog 78.1863°, expected 78.6187°, measured 78.6157°
+      Pointing error:  pan 0.0014° (0 counts), tilt 0.0014° (0 counts), on the sky 0.0015°
+      Pan axis:        vertical at 51.5102° north, 0.1181° west
+    05h 35m 18s -05d 23m 00s at 2027-01-07T21:00:00Z: pan 114.3847° (count 3177), tilt 30.0658° (count 835)
+    +83d 49m 12s -05d 23m 24s at 2027-01-07T21:00:00Z: pan 114.3924° (count 3178), tilt 30.0608° (count 835)
+
+    """
+  errors = """
+    twostar: line 4: the tilt reading is 10000, and has to be a count from 0 to 9999
+    twostar: line 7: 5h 60m: minutes and seconds have to be under 60
+
+    """
+  expect twostar("align --counts 10000 night.txt", files: [("night.txt", input)])
+    == CommandResult { exit_code: 1, stdout: output, stderr: errors }
 }
 
 test "input that ends before the second star is a failure" with scenarios {
@@ -69,6 +127,12 @@ test "a bad command line exits with 2" with scenarios {
   )
   result = twostar("align {arguments}")
   expect result.exit_code == 2 and result.stdout == "" and result.stderr.contains(reason)
+}
+
+test "no line is answered after a bad option" with scenarios {
+  result =
+    twostar("align --counts 10000 --stars 13", "star Capella 1137 1630 2027-01-07T19:00:00Z\n")
+  expect result.exit_code == 2 and result.stdout == "" and result.stderr.contains("from 2 to 12")
 }
 
 test "the stars are listed" with scenarios {

@@ -62,6 +62,30 @@ test "a close pair may be among three, but is refused when a drop leaves it alon
   })
 }
 
+test "three stars that are all close together give no gotos" with scenarios {
+  input = """
+    star Betelgeuse 2070 757 2027-01-07T19:10Z
+    star Bellatrix 2294 826 2027-01-07T19:11Z
+    star Rigel 2590 539 2027-01-07T19:12Z
+    goto Sirius 21:00
+    """
+  output = """
+    Sighted Betelgeuse.
+
+    """
+  errors = """
+    twostar: line 2: Betelgeuse and Bellatrix are too close together: they're 7.5303° apart, and the minimum is 20.0000°
+    twostar: line 3: no two of Betelgeuse, Bellatrix and Rigel can be aligned on. For example, Bellatrix and Rigel are too close together: they're 14.7891° apart, and the minimum is 20.0000°
+    twostar: line 4: a goto needs an accepted pair of stars before it
+
+    """
+  expect_night("--counts 10000 --stars 3", input, CommandResult {
+    exit_code: 1,
+    stdout: output,
+    stderr: errors,
+  })
+}
+
 test "any pair is accepted in the band and refused outside it, unless its readings are in line" (
   night: BadPair,
 ) with scenarios {

@@ -208,3 +208,71 @@ test "a time of day doesn't go by a dropped star, and an offset may be +01 or +0
     """
   expect_night("--counts 10000 --stars 3", input, CommandResult { stdout: output })
 }
+
+test "a goto's full time counts again once a later star is dropped" with scenarios {
+  input = """
+    star Capella 1137 1630 2027-01-07T19:00:00Z
+    star Deneb 7169 1052 2027-01-07T19:04:30Z
+    goto Rigel 2027-01-07T20:06+01:00
+    star Betelgeuse 2070 757 2027-01-07T14:10-05:00
+    goto Sirius 18:00
+    drop Betelgeuse
+    goto Sirius 23:00
+    """
+  output = """
+    Sighted Capella.
+    Aligned on Capella and Deneb.
+      Separation:      catalog 78.1863°, expected 78.6187°, measured 78.6157°
+      Pointing error:  pan 0.0014° (0 counts), tilt 0.0014° (0 counts), on the sky 0.0015°
+      Pan axis:        vertical at 51.5102° north, 0.1181° west
+    Rigel at 2027-01-07T19:06:00Z: pan 91.8550° (count 2552), tilt 18.7150° (count 520)
+    Aligned on Capella, Deneb and Betelgeuse.
+      Star misses:     Capella 0.0050°, Deneb 0.0011°, Betelgeuse 0.0045°
+      Tilt zero:       359.9990° (count 0), fitted
+      Pointing error:  pan 0.0086° (0 counts), tilt 0.0031° (0 counts), on the sky 0.0050°
+      Pan axis:        vertical at 51.5127° north, 0.1187° west
+    Sirius at 2027-01-07T23:00:00Z: pan 130.3187° (count 3620), tilt 21.2448° (count 590)
+    Dropped Betelgeuse.
+    Aligned on Capella and Deneb.
+      Separation:      catalog 78.1863°, expected 78.6187°, measured 78.6157°
+      Pointing error:  pan 0.0014° (0 counts), tilt 0.0014° (0 counts), on the sky 0.0015°
+      Pan axis:        vertical at 51.5102° north, 0.1181° west
+    Sirius at 2027-01-07T22:00:00Z: pan 115.2840° (count 3202), tilt 18.4777° (count 513)
+
+    """
+  expect_night("--counts 10000 --stars 3", input, CommandResult { stdout: output })
+}
+
+test "a refused goto's full time doesn't count, even once its cause is corrected" with scenarios {
+  input = """
+    star Capella 1137 1630 2027-01-07T19:00:00Z
+    star Deneb 7169 1052 2027-01-07T19:04:30Z
+    star Betelgeuse 7169 1052 2027-01-07T19:10Z
+    goto Vega 2027-01-07T21:00+01:00
+    star Betelgeuse 2070 757 2027-01-07T19:10Z
+    goto Vega 21:30
+    """
+  output = """
+    Sighted Capella.
+    Aligned on Capella and Deneb.
+      Separation:      catalog 78.1863°, expected 78.6187°, measured 78.6157°
+      Pointing error:  pan 0.0014° (0 counts), tilt 0.0014° (0 counts), on the sky 0.0015°
+      Pan axis:        vertical at 51.5102° north, 0.1181° west
+    Aligned on Deneb and Betelgeuse.
+      Separation:      catalog 115.4974°, expected 114.7859°, measured 114.7903°
+      Pointing error:  pan 0.0002° (0 counts), tilt 0.0022° (0 counts), on the sky 0.0022°
+      Pan axis:        vertical at 51.5165° north, 0.1193° west
+    Vega at 2027-01-07T21:30:00Z: pan 297.1197° (count 8253), tilt 4.0167° (count 112)
+
+    """
+  errors = """
+    twostar: line 3: Deneb and Betelgeuse are read as the same direction or as opposite ones, which fixes no rotation
+    twostar: line 4: a goto needs an accepted pair of stars before it
+
+    """
+  expect_night("--counts 10000", input, CommandResult {
+    exit_code: 1,
+    stdout: output,
+    stderr: errors,
+  })
+}

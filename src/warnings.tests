@@ -150,6 +150,34 @@ test "stars in a line get the wrong-way warning even if the encoders are right" 
   })
 }
 
+test "an altazimuth mount with both encoders reversed gets no warning" with scenarios {
+  input = """
+    star Capella 3442 1630 2027-01-07T19:00:00Z
+    star Deneb 9475 1052 2027-01-07T19:04:30Z
+    star Betelgeuse 4375 757 2027-01-07T19:10:00Z
+    goto Rigel 19:12
+    goto Antares 19:12
+    """
+  output = """
+    Sighted Capella.
+    Aligned on Capella and Deneb.
+      Separation:      catalog 78.1863°, expected 78.6187°, measured 78.6066°
+      Pointing error:  pan 0.0057° (0 counts), tilt 0.0057° (0 counts), on the sky 0.0060°
+      Pan axis:        vertical at 51.4974° south, 179.8787° east
+    Aligned on Capella, Deneb and Betelgeuse.
+      Star misses:     Capella 0.0079°, Deneb 0.0042°, Betelgeuse 0.0080°
+      Tilt zero:       0.0024° (count 0), fitted
+      Pointing error:  pan 0.0052° (0 counts), tilt 0.0079° (0 counts), on the sky 0.0080°
+      Pan axis:        vertical at 51.4966° south, 179.8708° east
+    Rigel at 2027-01-07T19:12:00Z: pan 176.2453° (count 4896), tilt 19.4113° (count 539), below the horizon
+    Antares at 2027-01-07T19:12:00Z: pan 345.7299° (count 9604), tilt 305.1607° (count 8477)
+
+    """
+  expect_night("--counts 10000 --stars 3 --reverse-pan --reverse-tilt", input, CommandResult {
+    stdout: output,
+  })
+}
+
 test "a zero that's over 10° out is blamed" with scenarios {
   input = """
     star Capella 3442 1230 2027-01-07T19:00:00Z
@@ -357,6 +385,53 @@ test "three stars get the warning about the pole even though they fit" with scen
 
     """
   expect_night("--counts 10000 --mount equatorial --stars 3", input, CommandResult {
+    stdout: output,
+    stderr: errors,
+  })
+}
+
+test "a slip is named before a pan axis that's far from the pole" with scenarios {
+  input = """
+    star Capella 4015 1663 2027-01-07T19:00:00Z
+    star Deneb 7974 1024 2027-01-07T19:03:00Z
+    star Rigel 4158 160 2027-01-07T19:06:00Z
+    star Alpheratz 6531 907 2027-01-07T19:09:00Z
+    star Pollux 3031 1054 2027-01-07T19:12:00Z
+    goto Aldebaran 19:15
+    """
+  output = """
+    Sighted Capella.
+    Aligned on Capella and Deneb.
+      Separation:      catalog 78.1863°, expected 78.4754°, measured 78.4562°
+      Pointing error:  pan 0.0095° (0 counts), tilt 0.0092° (0 counts), on the sky 0.0096°
+      Pan axis:        13.9995° from the north celestial pole
+    Aligned on Capella, Deneb and Rigel.
+      Star misses:     Capella 0.0081°, Deneb 0.0008°, Rigel 0.0079°
+      Tilt zero:       0.0071° (count 0), fitted
+      Pointing error:  pan 0.0029° (0 counts), tilt 0.0080° (0 counts), on the sky 0.0081°
+      Pan axis:        13.9919° from the north celestial pole
+    Aligned on Capella, Deneb, Rigel and Alpheratz.
+      Star misses:     Capella 0.0070°, Deneb 0.0048°, Rigel 0.0093°, Alpheratz 0.0059°
+      Tilt zero:       0.0080° (count 0), fitted
+      Pointing error:  pan 0.0046° (0 counts), tilt 0.0092° (0 counts), on the sky 0.0093°
+      Pan axis:        13.9928° from the north celestial pole
+    Aligned on Capella, Deneb, Rigel, Alpheratz and Pollux.
+      Star misses:     Capella 0.5475°, Deneb 0.3184°, Rigel 0.4760°, Alpheratz 0.1933°, Pollux 1.0699°
+      Tilt zero:       0.2412° (count 7), fitted
+      Pointing error:  pan 1.3419° (37 counts), tilt 0.3178° (9 counts), on the sky 1.0699°
+      Pan axis:        13.5507° from the north celestial pole
+    Aldebaran at 2027-01-07T19:15:00Z: pan 162.7914° (count 4522), tilt 30.2178° (count 839)
+      or flipped: pan 342.7914° (count 9522), tilt 150.2646° (count 4174)
+
+    """
+  errors = """
+    twostar: line 2: warning: the pan axis is over 10° from the north celestial pole. Check the times, the encoders' directions and how the mount stands
+    twostar: line 3: warning: the pan axis is over 10° from the north celestial pole. Check the times, the encoders' directions and how the mount stands
+    twostar: line 4: warning: the pan axis is over 10° from the north celestial pole. Check the times, the encoders' directions and how the mount stands
+    twostar: line 5: warning: Pollux misses by 1.0699°, which is over half the tolerance of 0.5000°. Sight it again, or drop it
+
+    """
+  expect_night("--counts 10000 --mount equatorial --stars 5", input, CommandResult {
     stdout: output,
     stderr: errors,
   })
