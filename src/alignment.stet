@@ -5,7 +5,7 @@ import extra/space { Mat3 }
 import ./degrees { Arc }
 import ./fit { Match, Tiltable }
 import ./mount { Misses, Mount, Pose, Side }
-import ./pairing { Band, Sighting }
+import ./pairing { Band, Separations, Sighting }
 import ./sky { Direction, Position }
 
 // How far the fitted tilt zero may be from the given one, in degrees.
@@ -16,9 +16,11 @@ pub type Alignment {
   pub readonly mount: Mount,  // with the tilt zero that's in use
   pub readonly is_zero_fitted: Bool,
   pub readonly sightings: List<Sighting>,  // oldest first
+  pub readonly separations: Separations?,
   to_sky: Mat3<F64>,
 }
   claim @sightings.size >= 2
+  claim (@separations is not none) == (@sightings.size == 2)
 
 pub data PointingError {
   on_sky: Arc,
@@ -72,7 +74,9 @@ pub fn align(mount: Mount, band: Band, sightings: [Sighting]) -> Alignment {
       and (result.is_zero_fitted or identical(result.mount, mount))
   }
 
-  claim if succeeds and sightings.size == 2 { not result.is_zero_fitted }
+  claim if succeeds and sightings is [first, second] {
+    not result.is_zero_fitted and result.separations == Separations.of(mount, first, second)
+  }
 
   if pairing.refusal(mount, band, sightings) is some(refusal) { fail refusal }
   is_zero_fitted = pairing.can_fit_tilt_zero(mount, band, sightings)
@@ -82,7 +86,14 @@ pub fn align(mount: Mount, band: Band, sightings: [Sighting]) -> Alignment {
     mount
   }
 
-  Alignment { mount: fitted, is_zero_fitted, sightings, to_sky: best_rotation(fitted, sightings) }
+  separations = if sightings is [first, second] {
+    Separations.of(mount, first, second)
+  } else {
+    none
+  }
+
+  to_sky = best_rotation(fitted, sightings)
+  Alignment { mount: fitted, is_zero_fitted, sightings, separations, to_sky }
 }
 
 // Returns where the pan axis points, in the frame that turns with the Earth.

@@ -61,21 +61,8 @@ fn error_text(error: PointingError) -> Text {
     + "on the sky {shown(error.on_sky)}"
 }
 
-pub fn aligned(pair: Str, alignment: Alignment, separations: Separations, kind: MountKind) -> Text {
-  claim result
-    == "Aligned on {pair}.\n"
-      + "  Separation:      {layout.separations(separations)}\n"
-      + "  Pointing error:  {layout.error(alignment.error())}\n"
-      + "  Pan axis:        {pan_axis_text(alignment.pan_axis(), kind)}\n"
-
-  "Aligned on {pair}.\n"
-    + "  Separation:      {separations_text(separations)}\n"
-    + "  Pointing error:  {error_text(alignment.error())}\n"
-    + "  Pan axis:        {pan_axis_text(alignment.pan_axis(), kind)}\n"
-}
-
 // Lists names as "A, B and C".
-pub fn listed(names: [Text]) -> Text {
+fn listed(names: [Text]) -> Text {
   require names.size >= 2
 
   last = names.size - 1
@@ -100,18 +87,36 @@ fn tilt_zero_text(zero: Setting, is_fitted: Bool) -> Text {
   "{setting_text(zero)}, {if is_fitted { "fitted" } else { "as given" }}"
 }
 
-pub fn aligned_on_many(names: [Text], alignment: Alignment, kind: MountKind) -> Text {
+// The lines that say how well the stars agree. Only these differ between a pair's report and one on
+// more stars.
+fn agreement_lines(names: [Text], alignment: Alignment) -> Text {
+  require names.size == alignment.sightings.size
+  claim if alignment.separations is some(apart) {
+    result == "  Separation:      {layout.separations(apart)}\n"
+  } else {
+    result
+      == "  Star misses:     {star_misses_text(names, alignment)}\n"
+        + "  Tilt zero:       {layout.tilt_zero(alignment.mount.tilt_zero(), alignment.is_zero_fitted)}\n"
+  }
+
+  if alignment.separations is some(apart) {
+    return "  Separation:      {separations_text(apart)}\n"
+  }
+
+  "  Star misses:     {star_misses_text(names, alignment)}\n"
+    + "  Tilt zero:       {tilt_zero_text(alignment.mount.tilt_zero(), alignment.is_zero_fitted)}\n"
+}
+
+pub fn aligned(names: [Text], alignment: Alignment, kind: MountKind) -> Text {
   require names.size == alignment.sightings.size
   claim result
     == "Aligned on {listed(names)}.\n"
-      + "  Star misses:     {star_misses_text(names, alignment)}\n"
-      + "  Tilt zero:       {layout.tilt_zero(alignment.mount.tilt_zero(), alignment.is_zero_fitted)}\n"
+      + agreement_lines(names, alignment)
       + "  Pointing error:  {layout.error(alignment.error())}\n"
       + "  Pan axis:        {pan_axis_text(alignment.pan_axis(), kind)}\n"
 
   "Aligned on {listed(names)}.\n"
-    + "  Star misses:     {star_misses_text(names, alignment)}\n"
-    + "  Tilt zero:       {tilt_zero_text(alignment.mount.tilt_zero(), alignment.is_zero_fitted)}\n"
+    + agreement_lines(names, alignment)
     + "  Pointing error:  {error_text(alignment.error())}\n"
     + "  Pan axis:        {pan_axis_text(alignment.pan_axis(), kind)}\n"
 }

@@ -5,7 +5,7 @@ import ./doubts
 import ./kept { Kept, Sighted, StarLimit }
 import ./layout
 import ./mount { Mount }
-import ./pairing { Band, Separations, Sighting }
+import ./pairing { Band, Sighting }
 import ./report { MountKind }
 import ./request { Invalid, Object }
 import ./sky
@@ -187,9 +187,8 @@ fn accepted(setup: Setup, names: [Text], fitted: Alignment) -> Reply {
   spec from_pole = 90 - degrees.latitude(sky.latitude(fitted.pan_axis()))
   spec is_off_pole = setup.kind is :equatorial and from_pole > 10
   claim result.refusal is none
-  claim if fitted.sightings is [first, second] {
-    spec apart = Separations.of(setup.mount, first, second)
-    result.text == report.aligned(report.listed(names), fitted, apart, setup.kind)
+  claim if fitted.separations is some(apart) {
+    result.text == report.aligned(names, fitted, setup.kind)
       and result.warning
         == if apart.mismatch_over(setup.tolerance) is some(amount) {
           report.mismatch(amount, setup.tolerance)
@@ -198,7 +197,7 @@ fn accepted(setup: Setup, names: [Text], fitted: Alignment) -> Reply {
         }
   } else {
     spec suspect = doubts.suspect(setup.mount, setup.band, fitted, setup.tolerance)
-    result.text == report.aligned_on_many(names, fitted, setup.kind)
+    result.text == report.aligned(names, fitted, setup.kind)
       and result.warning
         == if suspect is some(blamed) {
           report.doubt(names, fitted, blamed, setup.tolerance)
@@ -210,8 +209,7 @@ fn accepted(setup: Setup, names: [Text], fitted: Alignment) -> Reply {
   // A pair gets a warning just when its measured separation is off by more than the tolerance, or
   // its axis is off the pole. More stars get one just when they'd fit with an encoder reversed, the
   // zero is at its limit, a miss is over half the tolerance, or the axis is off the pole.
-  claim if fitted.sightings is [first, second] {
-    spec apart = Separations.of(setup.mount, first, second)
+  claim if fitted.separations is some(apart) {
     (result.warning is none)
       == (apart.expected - setup.tolerance <= apart.measured <= apart.expected + setup.tolerance
         and not is_off_pole)
@@ -244,11 +242,10 @@ fn accepted(setup: Setup, names: [Text], fitted: Alignment) -> Reply {
       and result.text.ends_with("{layout.angle(from_pole)} from the north celestial pole\n")
   }
 
-  if fitted.sightings is [first, second] {
-    separations = Separations.of(setup.mount, first, second)
+  if fitted.separations is some(separations) {
     mismatch = separations.mismatch_over(setup.tolerance)
     return Reply {
-      text: report.aligned(report.listed(names), fitted, separations, setup.kind),
+      text: report.aligned(names, fitted, setup.kind),
       warning: mismatch.map(amount => report.mismatch(amount, setup.tolerance))
         else pole_warning(setup.kind, fitted),
     }
@@ -256,7 +253,7 @@ fn accepted(setup: Setup, names: [Text], fitted: Alignment) -> Reply {
 
   suspect = doubts.suspect(setup.mount, setup.band, fitted, setup.tolerance)
   Reply {
-    text: report.aligned_on_many(names, fitted, setup.kind),
+    text: report.aligned(names, fitted, setup.kind),
     warning: suspect.map(blamed => report.doubt(names, fitted, blamed, setup.tolerance))
       else pole_warning(setup.kind, fitted),
   }
