@@ -6,7 +6,7 @@ import ./helpers { WholeTolerance }
 import ./model { Target, degrees_apart, distinct }
 import ./mount { Readings }
 import ./nights { Report, last_report, twostar }
-import ./report { MountKind }
+import ./setup { MountKind }
 
 // One encoder, and what it showed for the two stars.
 pub data AnyAxis { highest_count: u32, shown: (u32, u32) }

@@ -8,8 +8,8 @@ import ./encoder { CountsPerTurn, Encoder }
 import ./kept { StarLimit }
 import ./mount { Axis, Mount }
 import ./pairing { Band }
-import ./report { MountKind }
-import ./session { Session, Setup }
+import ./session { Session }
+import ./setup { MountKind, Setup }
 import ./stars
 
 // Aligns a telescope mount on two or more stars, and prints the axis angles that point at an

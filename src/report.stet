@@ -2,16 +2,14 @@
 import time
 import ./alignment { Alignment, PointingError, max_tilt_correction }
 import ./degrees { Arc, Degrees }
-import ./doubts { Suspect, max_from_pole }
+import ./doubts { Doubt, Misfit, max_from_pole }
 import ./encoder { Miss, Setting }
 import ./layout
 import ./mount { Pose }
 import ./pairing { Band, Refusal, Separations }
 import ./request { Object }
+import ./setup { MountKind }
 import ./sky { Direction }
-
-// This changes only what's said, and not how the angles are worked out.
-pub type MountKind = altazimuth | equatorial
 
 fn shown(angle: Degrees) -> Text { "{angle.text()}°" }
 
@@ -149,37 +147,37 @@ pub fn goto(alignment: Alignment, object: Object, when: Moment, kind: MountKind)
   "{line}  or flipped: {pose_text(alignment.flipped_goto(object.position, when))}\n"
 }
 
-pub fn mismatch(amount: Arc, tolerance: Arc) -> Text {
-  claim result.starts_with(
-    "the measured separation is off by {layout.angle(amount)}, "
-      + "and the tolerance is {layout.angle(tolerance)}"
-  )
-
-  "the measured separation is off by {shown(amount)}, and the tolerance is {shown(tolerance)}. "
-    + "Check the stars, the readings and the times"
+fn misses_by(misfit: Misfit, tolerance: Arc) -> Text {
+  "misses by {shown(misfit.miss)}, which is over half the tolerance of {shown(tolerance)}"
 }
 
-pub fn doubt(names: [Text], alignment: Alignment, suspect: Suspect, tolerance: Arc) -> Text {
-  amount =
-    "{shown(alignment.error().on_sky)}, which is over half the tolerance of {shown(tolerance)}"
-  reversing = "adding or removing either --reverse-pan or --reverse-tilt"
-  another_star = "another star, well off the line of the kept ones"
-  at_limit = "the fitted zero is a full {max_tilt_correction}° from it"
-  fits = doubts.fits_well(alignment, tolerance)
-  match suspect {
-    :wrong_way if fits => "an encoder may count the wrong way, since the stars fit both ways: as "
-      + "they are, and with one reversed. Check on {another_star}, before {reversing}"
-    :wrong_way => "a star misses by {amount}. An encoder may count the wrong way, so try "
-      + "{reversing}. A slip can look the same, so check on {another_star}"
-    :tilt_zero if fits => "check --tilt-zero, since {at_limit}"
-    :tilt_zero => "a star misses by {amount}. Check --tilt-zero, since {at_limit}"
-    :star(at) => "{names[at]} misses by {amount}. Sight it again, or drop it"
+const reversing = "adding or removing either --reverse-pan or --reverse-tilt"
+const another_star = "another star, well off the line of the kept ones"
+const at_limit = "the fitted zero is a full {max_tilt_correction}° from it"
+
+pub fn warning(names: [Text], doubt: Doubt, tolerance: Arc) -> Text {
+  claim if doubt is :separation(off_by) {
+    result.starts_with(
+      "the measured separation is off by {layout.angle(off_by)}, "
+        + "and the tolerance is {layout.angle(tolerance)}"
+    )
   }
-}
 
-pub fn off_pole() -> Text {
-  "the pan axis is over {max_from_pole}° from the north celestial pole. "
-    + "Check the times, the encoders' directions and how the mount stands"
+  match doubt {
+    :separation(off_by) => "the measured separation is off by {shown(off_by)}, "
+      + "and the tolerance is {shown(tolerance)}. Check the stars, the readings and the times"
+    :wrong_way(none) => "an encoder may count the wrong way, since the stars fit both ways: as "
+      + "they are, and with one reversed. Check on {another_star}, before {reversing}"
+    :wrong_way(some(misfit)) => "a star {misses_by(misfit, tolerance)}. An encoder may count the "
+      + "wrong way, so try {reversing}. A slip can look the same, so check on {another_star}"
+    :tilt_zero(none) => "check --tilt-zero, since {at_limit}"
+    :tilt_zero(some(misfit)) =>
+      "a star {misses_by(misfit, tolerance)}. Check --tilt-zero, since {at_limit}"
+    :star(misfit) =>
+      "{names[misfit.star]} {misses_by(misfit, tolerance)}. Sight it again, or drop it"
+    :off_pole => "the pan axis is over {max_from_pole}° from the north celestial pole. "
+      + "Check the times, the encoders' directions and how the mount stands"
+  }
 }
 
 // `reason` is about the latest two stars.

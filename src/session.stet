@@ -1,17 +1,15 @@
 // Keeps the stars and their alignment from line to line, and answers each line.
 import ./alignment { Alignment, align }
-import ./degrees { Arc }
+import ./degrees
 import ./doubts
 import ./kept { Kept, Sighted, StarLimit }
 import ./layout
-import ./mount { Mount }
-import ./pairing { Band, Sighting }
-import ./report { MountKind }
+import ./pairing { Sighting }
+import ./report
 import ./request { Invalid, Object }
+import ./setup { Setup }
 import ./sky
 import ./times { FullTime, Time }
-
-pub data Setup { mount: Mount, kind: MountKind, band: Band, tolerance: Arc }
 
 // `refusal` says why the kept stars give no alignment.
 pub data Reply { text: Text = "", warning: Text? = none, refusal: Text? = none }
@@ -176,86 +174,28 @@ fn judge(setup: Setup, stars: [Sighted]) -> Verdict {
   Verdict { reply: accepted(setup, names, fitted), alignment: fitted }
 }
 
-// An altazimuth mount's axis may point anywhere, since the user's location isn't known.
-fn pole_warning(kind: MountKind, fitted: Alignment) -> Text? {
-  if kind is :equatorial and doubts.is_off_pole(fitted) { report.off_pole() } else { none }
-}
-
-// Returns the report on stars that were accepted, and the first warning that applies.
+// Returns the report on stars that were accepted, and its warning.
 fn accepted(setup: Setup, names: [Text], fitted: Alignment) -> Reply {
   require names.size == fitted.sightings.size
-  spec from_pole = 90 - degrees.latitude(sky.latitude(fitted.pan_axis()))
-  spec is_off_pole = setup.kind is :equatorial and from_pole > 10
-  claim result.refusal is none
-  claim if fitted.separations is some(apart) {
-    result.text == report.aligned(names, fitted, setup.kind)
-      and result.warning
-        == if apart.mismatch_over(setup.tolerance) is some(amount) {
-          report.mismatch(amount, setup.tolerance)
-        } else {
-          pole_warning(setup.kind, fitted)
-        }
+  claim result.text == report.aligned(names, fitted, setup.kind) and result.refusal is none
+  claim if doubts.first(setup, fitted) is some(doubt) {
+    result.warning == report.warning(names, doubt, setup.tolerance)
   } else {
-    spec suspect = doubts.suspect(setup.mount, setup.band, fitted, setup.tolerance)
-    result.text == report.aligned(names, fitted, setup.kind)
-      and result.warning
-        == if suspect is some(blamed) {
-          report.doubt(names, fitted, blamed, setup.tolerance)
-        } else {
-          pole_warning(setup.kind, fitted)
-        }
-  }
-
-  // A pair gets a warning just when its measured separation is off by more than the tolerance, or
-  // its axis is off the pole. More stars get one just when they'd fit with an encoder reversed, the
-  // zero is at its limit, a miss is over half the tolerance, or the axis is off the pole.
-  claim if fitted.separations is some(apart) {
-    (result.warning is none)
-      == (apart.expected - setup.tolerance <= apart.measured <= apart.expected + setup.tolerance
-        and not is_off_pole)
-  } else {
-    (result.warning is none)
-      == (not doubts.fits_well_reversed(setup.mount, setup.band, fitted.sightings, setup.tolerance)
-        and not doubts.is_zero_at_limit(fitted)
-        and not is_off_pole
-        and every miss in fitted.star_misses() { 2 * miss.units <= setup.tolerance.units })
-  }
-
-  // Three or more stars never pass in silence if they'd fit with the pan counting the other way.
-  claim if fitted.sightings.size > 2
-      and align(setup.mount.with_pan_reversed(), setup.band, fitted.sightings) returns mirrored
-      and every miss in mirrored.star_misses() { 2 * miss.units <= setup.tolerance.units } {
-    result.warning is not none
-  }
-
-  // Nor does a fitted zero that's as far from the given one as it may go.
-  claim if fitted.sightings.size > 2
-      and fitted.is_zero_fitted
-      and degrees.from_radians(fitted.mount.tilt.correction).units is -100_000 | 100_000 {
-    result.warning is not none
+    result.warning is none
   }
 
   // An equatorial mount's report has a warning, or else ends with an axis that's near the north
   // pole.
   claim if setup.kind is :equatorial and result.warning is none {
+    spec from_pole = 90 - degrees.latitude(sky.latitude(fitted.pan_axis()))
     from_pole <= 10
       and result.text.ends_with("{layout.angle(from_pole)} from the north celestial pole\n")
   }
 
-  if fitted.separations is some(separations) {
-    mismatch = separations.mismatch_over(setup.tolerance)
-    return Reply {
-      text: report.aligned(names, fitted, setup.kind),
-      warning: mismatch.map(amount => report.mismatch(amount, setup.tolerance))
-        else pole_warning(setup.kind, fitted),
-    }
-  }
-
-  suspect = doubts.suspect(setup.mount, setup.band, fitted, setup.tolerance)
   Reply {
     text: report.aligned(names, fitted, setup.kind),
-    warning: suspect.map(blamed => report.doubt(names, fitted, blamed, setup.tolerance))
-      else pole_warning(setup.kind, fitted),
+    warning: doubts.first(setup, fitted)
+      .map(doubt => report.warning(names, doubt, setup.tolerance)),
   }
 }
 

@@ -1,5 +1,7 @@
 import time { Offset, TimeOfDay, Timestamp }
 import ./helpers { band, in_tenths, moment }
+import ./mount { Mount }
+import ./setup { MountKind }
 import ./transcript
 
 fn start(kind: MountKind = :altazimuth, limit: StarLimit = 2) -> Session {
@@ -94,13 +96,14 @@ test "an equatorial mount's axis may be exactly 10° from the north pole, and no
     ("-85d", "5d", "5.0000° from the south", true),
   )
   kind = each(MountKind.all)
+  off_pole = report.warning([], :off_pole, tolerance: 0.5)
   pan = if on_axis.starts_with("-") { 2700 } else { 900 }
   var session = start(kind, limit: 3)
   _ = session.type_in("star 0h {on_axis} 0 900 now")
   for star in ["star 6h 0d 0 0 now", "star 0h {square_to_it} {pan} 0 now"] {
     reply = session.type_in(star)
     if kind is :equatorial { expect reply.text.ends_with(" {line} celestial pole\n") }
-    expect reply.warning == if kind is :equatorial and is_warned { report.off_pole() } else { none }
+    expect reply.warning == if kind is :equatorial and is_warned { off_pole } else { none }
   }
 }
 
