@@ -1,20 +1,13 @@
 // Keeps the stars and their alignment from line to line, and answers each line.
 import ./alignment { Alignment, align }
-import ./degrees
-import ./doubts
 import ./kept { Kept, Sighted, StarLimit }
-import ./layout
 import ./pairing { Sighting }
 import ./report
 import ./request { Invalid, Object }
 import ./setup { Setup }
 import ./sky
 import ./times { FullTime, Time }
-
-// `refusal` says why the kept stars give no alignment.
-pub data Reply { text: Text = "", warning: Text? = none, refusal: Text? = none }
-
-data Verdict { alignment: Alignment? = none, reply: Reply = Reply {} }
+import ./verdict { Reply, judge }
 
 pub type Session {
   setup: Setup,
@@ -135,68 +128,23 @@ fn Session.goto(edit self, object: Object, time: Time) -> Reply {
 
 fn Session.sight(edit self, star: Sighted) -> Reply {
   @kept.add(star)
-  Verdict { alignment, reply } = judge(@setup, @kept.stars)
-  @alignment = alignment
+  reply = realign(@setup, @kept, edit @alignment)
   if @kept.stars.size == 1 { Reply { text: "Sighted {star.label}.\n" } } else { reply }
 }
 
 fn Session.drop(edit self, object: Object) -> Reply {
   dropped = @kept.remove(object.position)
     else fail Invalid { message: "{object.label} isn't one of the kept stars" }
-  Verdict { alignment, reply } = judge(@setup, @kept.stars)
-  @alignment = alignment
+  reply = realign(@setup, @kept, edit @alignment)
   Reply { ..reply, text: "Dropped {dropped.label}.\n{reply.text}" }
 }
 
-// Refused stars leave no alignment, since the mount may have been moved after an earlier one.
-fn judge(setup: Setup, stars: [Sighted]) -> Verdict {
-  claim if stars.size < 2 { result.alignment is none and result.reply == Reply {} }
-  claim if stars.size >= 2 {
-    spec sightings = stars.map(star => star.sighting)
-    if pairing.refusal(setup.mount, setup.band, sightings) is not none {
-      result.alignment is none and result.reply.refusal is not none and result.reply.text == ""
-    } else {
-      result.alignment is some(current)
-        and align(setup.mount, setup.band, sightings) returns fitted
-        and identical(current, fitted)
-        and result.reply == accepted(setup, stars.map(star => star.label), current)
-    }
-  }
-
-  claim if result.alignment is some(current) { setup.band.holds_a_pair(current.sightings) }
-
-  if stars.size < 2 { return Verdict {} }
-  names = stars.map(star => star.label)
-  fitted = align(setup.mount, setup.band, stars.map(star => star.sighting)) catch refusal {
-    return Verdict { reply: Reply { refusal: report.refusal(names, refusal, setup.band) } }
-  }
-
-  Verdict { reply: accepted(setup, names, fitted), alignment: fitted }
-}
-
-// Returns the report on stars that were accepted, and its warning.
-fn accepted(setup: Setup, names: [Text], fitted: Alignment) -> Reply {
-  require names.size == fitted.sightings.size
-  claim result.text == report.aligned(names, fitted, setup.kind) and result.refusal is none
-  claim if doubts.first(setup, fitted) is some(doubt) {
-    result.warning == report.warning(names, doubt, setup.tolerance)
-  } else {
-    result.warning is none
-  }
-
-  // An equatorial mount's report has a warning, or else ends with an axis that's near the north
-  // pole.
-  claim if setup.kind is :equatorial and result.warning is none {
-    spec from_pole = 90 - degrees.latitude(sky.latitude(fitted.pan_axis()))
-    from_pole <= 10
-      and result.text.ends_with("{layout.angle(from_pole)} from the north celestial pole\n")
-  }
-
-  Reply {
-    text: report.aligned(names, fitted, setup.kind),
-    warning: doubts.first(setup, fitted)
-      .map(doubt => report.warning(names, doubt, setup.tolerance)),
-  }
+// Judges the kept stars afresh. This isn't a method, since the session's claim doesn't hold until
+// it's done.
+fn realign(setup: Setup, kept: Kept, edit alignment: Alignment?) -> Reply {
+  verdict = judge(setup, kept.stars)
+  alignment = verdict.alignment
+  verdict.reply
 }
 
 // This is only for its claim. Whichever of two sightings of an object was typed, correcting it gets
