@@ -1,11 +1,12 @@
 // Keeps the stars and their alignment from line to line, and answers each line.
+part proofs/session
+
 import ./alignment { Alignment, align }
 import ./kept { Kept, Sighted, StarLimit }
 import ./pairing { Sighting }
 import ./report
 import ./request { Invalid, Object }
 import ./setup { Setup }
-import ./sky
 import ./times { FullTime, Time }
 import ./verdict { Reply, judge }
 
@@ -145,82 +146,4 @@ fn realign(setup: Setup, kept: Kept, edit alignment: Alignment?) -> Reply {
   verdict = judge(setup, kept.stars)
   alignment = verdict.alignment
   verdict.reply
-}
-
-// This is only for its claim. Whichever of two sightings of an object was typed, correcting it gets
-// the same reply and leaves the same session, so nothing later can depend on which it was.
-pub fn Session.forgets_what_is_corrected(
-  self,
-  typed: (Sighted, Sighted),
-  corrected: Sighted,
-) -> ProofOnly<Bool> {
-  require typed.0.label == typed.1.label, typed.0.sighting.position == typed.1.sighting.position
-  require sky.separation(
-    typed.0.sighting.position.catalog_direction(),
-    corrected.sighting.position.catalog_direction(),
-  ) == 0
-  claim result
-
-  var one = self, other = self
-  _ = one.sight(typed.0)
-  _ = other.sight(typed.1)
-  spec latest = one.kept.stars.size - 1
-  prove one.differs_only_in(other, latest)
-  spec before = (one.kept, other.kept)
-  replies = (one.sight(corrected), other.sight(corrected))
-  prove before.0.find(corrected.sighting.position) == latest
-  prove before.1.find(corrected.sighting.position) == latest
-  prove identical(one.kept, other.kept)
-  proof_only(replies.0 == replies.1 and identical(one, other))
-}
-
-// Whether the sessions are the same, except for the readings and the time of one kept star.
-spec fn Session.differs_only_in(self, other: Session, at: Int) -> Bool {
-  identical(@setup, other.setup)
-    and @goto_time == other.goto_time
-    and @kept.limit == other.kept.limit
-    and 0 <= at < @kept.stars.size == other.kept.stars.size
-    and @kept.stars[at].label == other.kept.stars[at].label
-    and @kept.stars[at].sighting.position == other.kept.stars[at].sighting.position
-    and every i in 0..@kept.stars.size { i == at or @kept.stars[i] == other.kept.stars[i] }
-}
-
-// These two are only for their claims as well. They say the same of any kept star, once it's
-// dropped, replaced or pushed out.
-pub fn Session.forgets_what_is_dropped(
-  self,
-  twin: Session,
-  at: Int,
-  object: Object,
-) -> ProofOnly<Bool> {
-  proved require @differs_only_in(twin, at), @kept.find(object.position) == at
-  claim succeeds and result
-
-  var one = self, other = twin
-  replies = (one.drop(object), other.drop(object))
-  proof_only(replies.0 == replies.1 and identical(one, other))
-}
-
-pub fn Session.forgets_what_makes_way(
-  self,
-  twin: Session,
-  at: Int,
-  star: Sighted,
-) -> ProofOnly<Bool> {
-  proved require @differs_only_in(twin, at)
-  proved require if @kept.find(star.sighting.position) is some(replaced) {
-    at == replaced
-  } else {
-    at == 0 and @kept.stars.size == @kept.limit
-  }
-
-  claim result
-
-  var one = self, other = twin
-  replies = (one.sight(star), other.sight(star))
-  prove identical(one.kept, other.kept) by {
-    @kept.finds_by_position(twin.kept, star.sighting.position)
-  }
-
-  proof_only(replies.0 == replies.1 and identical(one, other))
 }
