@@ -83,7 +83,7 @@ fn parse_time(word: Str, now: Moment) -> Time? {
     if times.spells(word, typed) { result is none }
   }
 
-  if word == "now" { :short(now) } else { :full(try times.parse_full(word)) }
+  if word == "now" { :now(now) } else { :full(try times.parse_full(word)) }
 }
 
 fn parse_goto_time(word: Str, now: Moment, latest: FullTime?) -> Time {
@@ -91,7 +91,7 @@ fn parse_goto_time(word: Str, now: Moment, latest: FullTime?) -> Time {
   claim every typed: TimeOfDay {
     if times.spells(word, typed) {
       if latest is some(full) {
-        (fails or (result is :short(moment) and full.means(typed, moment)))
+        (fails or (result is :time_of_day(moment) and full.means(typed, moment)))
           and every meant: Moment {
             if full.means(typed, meant) { succeeds }
           }
@@ -112,7 +112,7 @@ fn parse_goto_time(word: Str, now: Moment, latest: FullTime?) -> Time {
 
   moment = full.moment_showing(typed)
     else fail Invalid { message: "{word} would be outside the years 0 to 9999" }
-  :short(moment)
+  :time_of_day(moment)
 }
 
 // The moment of a time of day can always be written in full, and is then read as the same moment.

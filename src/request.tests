@@ -30,7 +30,7 @@ test "coordinates may be written in several ways" {
     each("5h 30m -5d 15m", "5.5h, -5.25d", "05h 30m 00s −05° 15′ 00\u{2033}", "5h30m -5°15'0\"")
   expect parse("goto {written} now", uneven, now(), none) == :goto(
     Object { label: "05h 30m 00s -05d 15m 00s", position: position("5.5h", "-5.25d") },
-    :short(now()),
+    :now(now()),
   )
   expect understood("goto 82.5d 5d now") == "+82d 30m 00s +05d 00m 00s|0s"
 }
@@ -97,7 +97,7 @@ test "the label of an object reads back as the same object" (
 ) {
   place = Position(a, b) catch _ { return }
   expect parse("goto {place.text()} now", uneven, now(), none)
-    == :goto(Object { label: place.text(), position: place }, :short(now()))
+    == :goto(Object { label: place.text(), position: place }, :now(now()))
 }
 
 type Marks = letters | ascii_symbols | primes

@@ -4,13 +4,13 @@ import time { Offset, TimeOfDay, Timestamp }
 // A time that was typed with its date and its offset from UTC.
 pub data FullTime { moment: Moment, offset: Offset }
 
-// A line's time. It's `short` if it was typed as now, or as a time of day.
-pub type Time = full(FullTime) | short(Moment)
+// A line's time, by how it was typed.
+pub type Time = full(FullTime) | now(Moment) | time_of_day(Moment)
 
 pub fn Time.moment(self) -> Moment {
   match self {
     :full(full) => full.moment
-    :short(moment) => moment
+    :now(moment) | :time_of_day(moment) => moment
   }
 }
 
