@@ -1,91 +1,132 @@
-// The sightings that a session still remembers.
+// What a session still remembers of the lines that were typed: its stars, and their full times.
 import ./pairing { Sighting }
 import ./sky { Position }
 import ./times { FullTime }
 
 pub type StarLimit = Int where 2 <= it <= 12, "has to be from 2 to 12"
 
-// `full_time` is what a time of day may go by. It's kept here so that it's forgotten with the
-// sighting. It's none if the star was sighted "now", or if a goto has given a full time since.
-pub data Sighted { label: Text, sighting: Sighting, full_time: FullTime? = none }
+pub data Sighted { label: Text, sighting: Sighting }
+
+// What's remembered of one line. A goto has no `star`, and a star that was sighted "now" has no
+// `full_time`. They're held together so that a star's full time is forgotten with it.
+pub data Entry { star: Sighted?, full_time: FullTime? }
 
 pub type Kept {
   pub readonly limit: StarLimit,
-  pub readonly stars: List<Sighted> = [],  // oldest first
+  pub readonly entries: List<Entry> = [],  // in the order that they were typed
 }
-  claim @stars.size <= @limit
+  claim @entries.count(entry => entry.star is not none) <= @limit
 
 pub fn Kept.new(limit: StarLimit) -> Kept { Kept { limit } }
 
-pub spec fn Sighted.is_of(self, position: Position) -> Bool {
-  sky.separation(@sighting.position.catalog_direction(), position.catalog_direction()).units == 0
+pub fn Kept.star_count(self) -> Int { @entries.count(entry => entry.star is not none) }
+
+// Returns them oldest first.
+pub fn Kept.stars(self) -> List<Sighted> { @entries.filter_map(entry => entry.star) }
+
+pub spec fn Entry.is_of(self, position: Position) -> Bool {
+  @star is some(star)
+    and sky.separation(
+      star.sighting.position.catalog_direction(),
+      position.catalog_direction(),
+    ).units == 0
 }
 
-// Returns where the object is kept. It can be the same as two stars that aren't the same as each
-// other, since that's decided by rounding, and then it's the later one.
+// Returns the object's entry. It can be the same as two stars that aren't the same as each other,
+// since that's decided by rounding, and then it's the later one.
 pub fn Kept.find(self, position: Position) -> Int? {
   claim if result is some(at) {
-    0 <= at < @stars.size
-      and @stars[at].is_of(position)
-      and every later in at + 1..@stars.size { not @stars[later].is_of(position) }
+    0 <= at < @entries.size
+      and @entries[at].is_of(position)
+      and every later in at + 1..@entries.size { not @entries[later].is_of(position) }
   } else {
-    every star in @stars { not star.is_of(position) }
+    every entry in @entries { not entry.is_of(position) }
   }
 
-  @stars.find_last_where(star => star.sighting.position.is_same_object(position))
+  @entries.find_last_where(entry => {
+    entry.star is some(star) and star.sighting.position.is_same_object(position)
+  })
 }
 
 pub proof fn Kept.finds_by_position(self, other: Kept, position: Position) {
-  require @stars.size == other.stars.size
-  require every at, star in @stars { star.sighting.position == other.stars[at].sighting.position }
+  require @entries.size == other.entries.size
+  require every at, entry in @entries {
+    entry.star?.sighting.position == other.entries[at].star?.sighting.position
+  }
+
   claim if @find(position) returns one and other.find(position) returns two { one == two }
+}
+
+pub spec fn Kept.without(self, at: Int?) -> [Entry] {
+  if at is some(gone) and 0 <= gone < @entries.size {
+    @entries[..gone] + @entries[gone + 1..]
+  } else {
+    @entries
+  }
 }
 
 // Returns the star as it was kept, or none if it wasn't.
 pub fn Kept.remove(edit self, position: Position) -> Sighted? {
-  spec before = old @stars
-  claim @limit == old @limit
-  claim if (old self).find(position) is some(at) {
-    result == before[at] and @stars == before[..at] + before[at + 1..]
+  spec found = (old self).find(position)
+  claim @limit == old @limit and @entries == (old self).without(found)
+  claim result == if found is some(at) { (old @entries)[at].star } else { none }
+
+  @entries.remove(try @find(position)).star
+}
+
+// Returns the entry that a star at `position` takes the place of. That's a sighting of the same
+// object, or else the oldest star if there's no room.
+pub fn Kept.displaced_by(self, position: Position) -> Int? {
+  claim if @find(position) is some(same) {
+    result == same
+  } else if @stars().size < @limit {
+    result is none
   } else {
-    result is none and @stars == before
+    result is some(oldest)
+      and 0 <= oldest < @entries.size
+      and @entries[oldest].star is not none
+      and every earlier in @entries[..oldest] { earlier.star is none }
   }
 
-  @stars.remove(try @find(position))
+  if @find(position) is some(same) { return same }
+  if @star_count() < @limit { return none }
+  @entries.find_where(entry => entry.star is not none)
 }
 
-// A sighting replaces one of the same object, or else it pushes out the oldest if there's no room.
-pub spec fn Kept.with_latest(self, star: Sighted) -> [Sighted] {
-  if @find(star.sighting.position) is some(at) { return @stars[..at] + @stars[at + 1..] + [star] }
-  if @stars.size == @limit { @stars[1..] + [star] } else { @stars + [star] }
+pub fn Kept.add_star(edit self, star: Sighted, full_time: FullTime?) {
+  spec displaced = (old self).displaced_by(star.sighting.position)
+  claim @limit == old @limit
+  claim @entries == (old self).without(displaced) + [Entry { star, full_time }]
+
+  if @displaced_by(star.sighting.position) is some(at) { @entries.remove(at) }
+  @entries.push(Entry { star, full_time })
 }
 
-pub fn Kept.add(edit self, star: Sighted) {
-  claim @limit == old @limit and @stars == (old self).with_latest(star)
-
-  _ = @remove(star.sighting.position)
-  if @stars.size == @limit { @stars.remove(0) }
-  @stars.push(star)
+pub spec fn Kept.with_goto(self, full_time: FullTime) -> [Entry] {
+  @entries.filter(entry => entry.star is not none) + [Entry { star: none, full_time }]
 }
 
+// Nothing but a later goto removes this entry, so an earlier goto's could never count again.
+pub fn Kept.add_goto(edit self, full_time: FullTime) {
+  claim @limit == old @limit and @stars() == (old self).stars()
+  claim @entries == (old self).with_goto(full_time)
+
+  @entries.retain(entry => entry.star is not none)
+  @entries.push(Entry { star: none, full_time })
+}
+
+// Returns what a time of day goes by.
 pub fn Kept.latest_full_time(self) -> FullTime? {
   claim if result is none {
-    every star in @stars { star.full_time is none }
+    every entry in @entries { entry.full_time is none }
   }
 
-  claim every at, star in @stars {
-    if star.full_time is not none
-        and every later in at + 1..@stars.size { @stars[later].full_time is none } {
-      result == star.full_time
+  claim every at, entry in @entries {
+    if entry.full_time is not none
+        and every later in at + 1..@entries.size { @entries[later].full_time is none } {
+      result == entry.full_time
     }
   }
 
-  @stars.last_where(star => star.full_time is not none)?.full_time
-}
-
-pub fn Kept.clear_full_times(edit self) {
-  claim @limit == old @limit
-  claim @stars == (old @stars).map(star => Sighted { ..star, full_time: none })
-
-  for edit star in @stars { star.full_time = none }
+  @entries.last_where(entry => entry.full_time is not none)?.full_time
 }

@@ -2,7 +2,7 @@
 part proofs/session
 
 import ./alignment { Alignment, align }
-import ./kept { Kept, Sighted, StarLimit }
+import ./kept { Entry, Kept, Sighted, StarLimit }
 import ./pairing { Sighting }
 import ./report
 import ./request { Invalid, Object }
@@ -10,19 +10,14 @@ import ./setup { Setup }
 import ./times { FullTime, Time }
 import ./verdict { Reply, judge }
 
-pub type Session {
-  setup: Setup,
-  kept: Kept,
-  alignment: Alignment? = none,
-  goto_time: FullTime? = none,  // of the latest goto that gave a full time and was answered
-}
+pub type Session { setup: Setup, kept: Kept, alignment: Alignment? = none }
   // The alignment comes from the stars that are kept now, and from no others.
-  claim if @kept.stars.size < 2 {
+  claim if @kept.stars().size < 2 {
     @alignment is none
   } else if align(
     @setup.mount,
     @setup.band,
-    @kept.stars.map(star => star.sighting),
+    @kept.stars().map(star => star.sighting),
   ) returns fitted {
     @alignment is some(current) and identical(current, fitted)
   } else {
@@ -35,12 +30,10 @@ pub fn Session.new(setup: Setup, limit: StarLimit) -> Session {
 
 pub fn Session.is_aligned(self) -> Bool { @alignment is not none }
 
-// What a time of day goes by. Any full time that a kept star still has was typed after `goto_time`.
-fn Session.latest_full_time(self) -> FullTime? { @kept.latest_full_time() else @goto_time }
-
 pub fn Session.answer(edit self, line: [u8], now: Moment) -> Reply {
-  spec asked = request.parse(line, (old @setup).mount, now, (old self).latest_full_time())
-  claim identical(@setup, old @setup) and @kept.limit == old @kept.limit
+  spec before = old @kept
+  spec asked = request.parse(line, (old @setup).mount, now, before.latest_full_time())
+  claim identical(@setup, old @setup) and @kept.limit == before.limit
 
   // A line that can't be read changes nothing, and nor does a blank line or a comment.
   claim if asked fails _ { fails and identical(self, old self) }
@@ -58,13 +51,10 @@ pub fn Session.answer(edit self, line: [u8], now: Moment) -> Reply {
     }
   }
 
-  // A goto changes nothing, except that a full time that's answered becomes the one to go by.
+  // A goto changes nothing, except that a full time that's answered replaces the last goto's.
   claim if asked returns some(:goto(_, time)) {
     if succeeds and time is :full(full) {
-      @latest_full_time() == full
-        and @goto_time == full
-        and identical(@alignment, old @alignment)
-        and @kept.stars == (old @kept.stars).map(star => Sighted { ..star, full_time: none })
+      @kept.entries == before.with_goto(full) and identical(@alignment, old @alignment)
     } else {
       identical(self, old self)
     }
@@ -73,42 +63,41 @@ pub fn Session.answer(edit self, line: [u8], now: Moment) -> Reply {
   // A star is kept, and the reply is the verdict on all that are.
   claim if asked returns some(:star(object, readings, time)) {
     spec sighting = Sighting { position: object.position, readings, time: time.moment() }
-    spec star = Sighted { label: object.label, sighting, full_time: time.full_time() }
+    spec star = Sighted { label: object.label, sighting }
     succeeds
-      and @kept.stars == (old @kept).with_latest(star)
+      and @kept.entries
+        == before.without(before.displaced_by(object.position))
+          + [Entry { star, full_time: time.full_time() }]
       and result
-        == if @kept.stars.size == 1 {
+        == if @kept.stars().size == 1 {
           Reply { text: "Sighted {object.label}.\n" }
         } else {
-          judge(@setup, @kept.stars).reply
+          judge(@setup, @kept.stars()).reply
         }
   }
 
-  // A star's full time becomes the one to go by, whatever the verdict. Neither a star nor a drop
-  // loses the latest goto's.
-  claim if asked returns some(:star(_, _, :full(full))) { @latest_full_time() == full }
-  claim if asked returns some(:star(_, _, _) | :drop(_)) { @goto_time == old @goto_time }
+  // A full time becomes the one to go by, whatever the verdict on its star.
+  claim if succeeds and asked returns some(:star(_, _, :full(full)) | :goto(_, :full(full))) {
+    @kept.latest_full_time() == full
+  }
 
   // A drop forgets a kept star, and its name comes before the verdict on the rest.
   claim if asked returns some(:drop(object)) {
-    if (old @kept).find(object.position) is some(at) {
-      spec before = old @kept.stars
-      spec rest = judge(@setup, @kept.stars).reply
+    if before.find(object.position) is some(at) {
+      spec rest = judge(@setup, @kept.stars()).reply
       succeeds
-        and @kept.stars == before[..at] + before[at + 1..]
-        and result == Reply { ..rest, text: "Dropped {before[at].label}.\n{rest.text}" }
+        and @kept.entries == before.without(at)
+        and before.entries[at].star is some(dropped)
+        and result == Reply { ..rest, text: "Dropped {dropped.label}.\n{rest.text}" }
     } else {
       fails and identical(self, old self)
     }
   }
 
-  match request.parse(line, @setup.mount, now, @latest_full_time()) else return Reply {} {
+  match request.parse(line, @setup.mount, now, @kept.latest_full_time()) else return Reply {} {
     :star(object, readings, time) => {
-      @sight(Sighted {
-        label: object.label,
-        sighting: Sighting { position: object.position, readings, time: time.moment() },
-        full_time: time.full_time(),
-      })
+      sighting = Sighting { position: object.position, readings, time: time.moment() }
+      @sight(Sighted { label: object.label, sighting }, time.full_time())
     }
     :drop(object) => @drop(object)
     :goto(object, time) => @goto(object, time)
@@ -119,18 +108,14 @@ fn Session.goto(edit self, object: Object, time: Time) -> Reply {
   current = @alignment
     else fail Invalid { message: "a goto needs an accepted pair of stars before it" }
   text = report.goto(current, object, time.moment(), @setup.kind)
-  if time is :full(full) {
-    @goto_time = full
-    @kept.clear_full_times()
-  }
-
+  if time is :full(full) { @kept.add_goto(full) }
   Reply { text }
 }
 
-fn Session.sight(edit self, star: Sighted) -> Reply {
-  @kept.add(star)
+fn Session.sight(edit self, star: Sighted, full_time: FullTime?) -> Reply {
+  @kept.add_star(star, full_time)
   reply = realign(@setup, @kept, edit @alignment)
-  if @kept.stars.size == 1 { Reply { text: "Sighted {star.label}.\n" } } else { reply }
+  if @kept.star_count() == 1 { Reply { text: "Sighted {star.label}.\n" } } else { reply }
 }
 
 fn Session.drop(edit self, object: Object) -> Reply {
@@ -143,7 +128,7 @@ fn Session.drop(edit self, object: Object) -> Reply {
 // Judges the kept stars afresh. This isn't a method, since the session's claim doesn't hold until
 // it's done.
 fn realign(setup: Setup, kept: Kept, edit alignment: Alignment?) -> Reply {
-  verdict = judge(setup, kept.stars)
+  verdict = judge(setup, kept.stars())
   alignment = verdict.alignment
   verdict.reply
 }

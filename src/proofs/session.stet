@@ -5,27 +5,33 @@ part of session
 
 // Whether the sessions are the same, except for the readings and the time of one kept star.
 spec fn Session.differs_only_in(self, other: Session, at: Int) -> Bool {
+  (ours, theirs) = (@kept.entries, other.kept.entries)
   identical(@setup, other.setup)
-    and @goto_time == other.goto_time
     and @kept.limit == other.kept.limit
-    and 0 <= at < @kept.stars.size == other.kept.stars.size
-    and @kept.stars[at].label == other.kept.stars[at].label
-    and @kept.stars[at].sighting.position == other.kept.stars[at].sighting.position
-    and every i in 0..@kept.stars.size { i == at or @kept.stars[i] == other.kept.stars[i] }
+    and 0 <= at < ours.size == theirs.size
+    and ours[at].star is some(one)
+    and theirs[at].star is some(two)
+    and one.label == two.label
+    and one.sighting.position == two.sighting.position
+    and every i in 0..ours.size { i == at or ours[i] == theirs[i] }
 }
 
 // Whichever of two sightings of an object is typed, the sessions differ only in that star, which is
 // the latest. The next two functions assume such a pair of sessions, and this shows how one arises.
-pub fn Session.holds_a_sighting_in_one_place(self, typed: (Sighted, Sighted)) -> ProofOnly<Bool> {
+pub fn Session.holds_a_sighting_in_one_place(
+  self,
+  typed: (Sighted, Sighted),
+  full_times: (FullTime?, FullTime?),
+) -> ProofOnly<Bool> {
   proved require typed.0.label == typed.1.label
   proved require typed.0.sighting.position == typed.1.sighting.position
   claim result
 
   var one = self, other = self
-  _ = one.sight(typed.0)
-  _ = other.sight(typed.1)
-  spec latest = one.kept.stars.size - 1
-  proof_only(one.differs_only_in(other, latest) and one.kept.stars[latest] == typed.0)
+  _ = one.sight(typed.0, full_times.0)
+  _ = other.sight(typed.1, full_times.1)
+  spec latest = one.kept.entries.size - 1
+  proof_only(one.differs_only_in(other, latest) and one.kept.entries[latest].star == typed.0)
 }
 
 // Dropping that star gets the same reply and leaves the same session.
@@ -49,18 +55,13 @@ pub fn Session.forgets_what_makes_way(
   twin: Session,
   at: Int,
   star: Sighted,
+  full_time: FullTime?,
 ) -> ProofOnly<Bool> {
-  proved require @differs_only_in(twin, at)
-  proved require if @kept.find(star.sighting.position) is some(replaced) {
-    at == replaced
-  } else {
-    at == 0 and @kept.stars.size == @kept.limit
-  }
-
+  proved require @differs_only_in(twin, at), @kept.displaced_by(star.sighting.position) == at
   claim result
 
   var one = self, other = twin
-  replies = (one.sight(star), other.sight(star))
+  replies = (one.sight(star, full_time), other.sight(star, full_time))
   prove identical(one.kept, other.kept) by {
     @kept.finds_by_position(twin.kept, star.sighting.position)
   }
