@@ -21,8 +21,10 @@ pub fn Kept.new(limit: StarLimit) -> Kept { Kept { limit } }
 
 pub fn Kept.star_count(self) -> Int { @entries.count(entry => entry.star is not none) }
 
-// Returns them oldest first.
-pub fn Kept.stars(self) -> List<Sighted> { @entries.filter_map(entry => entry.star) }
+// These two list the stars, oldest first.
+pub fn Kept.names(self) -> List<Text> { @entries.filter_map(entry => entry.star?.label) }
+
+pub fn Kept.sightings(self) -> List<Sighting> { @entries.filter_map(entry => entry.star?.sighting) }
 
 pub spec fn Entry.is_of(self, position: Position) -> Bool {
   @star is some(star)
@@ -79,7 +81,7 @@ pub fn Kept.remove(edit self, position: Position) -> Sighted? {
 pub fn Kept.displaced_by(self, position: Position) -> Int? {
   claim if @find(position) is some(same) {
     result == same
-  } else if @stars().size < @limit {
+  } else if @sightings().size < @limit {
     result is none
   } else {
     result is some(oldest)
@@ -108,7 +110,7 @@ pub spec fn Kept.with_goto(self, full_time: FullTime) -> [Entry] {
 
 // Nothing but a later goto removes this entry, so an earlier goto's could never count again.
 pub fn Kept.add_goto(edit self, full_time: FullTime) {
-  claim @limit == old @limit and @stars() == (old self).stars()
+  claim @limit == old @limit and @sightings() == (old self).sightings()
   claim @entries == (old self).with_goto(full_time)
 
   @entries.retain(entry => entry.star is not none)

@@ -16,7 +16,7 @@ fn kept_after(limit: StarLimit, right_ascensions: Str) -> Kept {
   kept
 }
 
-fn Kept.listed(self) -> Text { @stars().map(star => star.label).join(" ") }
+fn Kept.listed(self) -> Text { @names().join(" ") }
 
 test "one more than the limit pushes the oldest out" {
   expect kept_after(3, "1h 2h 3h").listed() == "1h 2h 3h"

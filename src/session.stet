@@ -12,13 +12,9 @@ import ./verdict { Reply, judge }
 
 pub type Session { setup: Setup, kept: Kept, alignment: Alignment? = none }
   // The alignment comes from the stars that are kept now, and from no others.
-  claim if @kept.stars().size < 2 {
+  claim if @kept.sightings().size < 2 {
     @alignment is none
-  } else if align(
-    @setup.mount,
-    @setup.band,
-    @kept.stars().map(star => star.sighting),
-  ) returns fitted {
+  } else if align(@setup.mount, @setup.band, @kept.sightings()) returns fitted {
     @alignment is some(current) and identical(current, fitted)
   } else {
     @alignment is none
@@ -69,10 +65,10 @@ pub fn Session.answer(edit self, line: [u8], now: Moment) -> Reply {
         == before.without(before.displaced_by(object.position))
           + [Entry { star, full_time: time.full_time() }]
       and result
-        == if @kept.stars().size == 1 {
+        == if @kept.sightings().size == 1 {
           Reply { text: "Sighted {object.label}.\n" }
         } else {
-          judge(@setup, @kept.stars()).reply
+          judge(@setup, @kept).reply
         }
   }
 
@@ -84,7 +80,7 @@ pub fn Session.answer(edit self, line: [u8], now: Moment) -> Reply {
   // A drop forgets a kept star, and its name comes before the verdict on the rest.
   claim if asked returns some(:drop(object)) {
     if before.find(object.position) is some(at) {
-      spec rest = judge(@setup, @kept.stars()).reply
+      spec rest = judge(@setup, @kept).reply
       succeeds
         and @kept.entries == before.without(at)
         and before.entries[at].star is some(dropped)
@@ -128,7 +124,7 @@ fn Session.drop(edit self, object: Object) -> Reply {
 // Judges the kept stars afresh. This isn't a method, since the session's claim doesn't hold until
 // it's done.
 fn realign(setup: Setup, kept: Kept, edit alignment: Alignment?) -> Reply {
-  verdict = judge(setup, kept.stars())
+  verdict = judge(setup, kept)
   alignment = verdict.alignment
   verdict.reply
 }

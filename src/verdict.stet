@@ -2,7 +2,7 @@
 import ./alignment { Alignment, align }
 import ./degrees
 import ./doubts
-import ./kept { Sighted }
+import ./kept { Kept }
 import ./layout
 import ./pairing
 import ./report
@@ -15,25 +15,25 @@ pub data Reply { text: Text = "", warning: Text? = none, refusal: Text? = none }
 pub data Verdict { alignment: Alignment? = none, reply: Reply = Reply {} }
 
 // Refused stars leave no alignment, since the mount may have been moved after an earlier one.
-pub fn judge(setup: Setup, stars: [Sighted]) -> Verdict {
-  claim if stars.size < 2 { result.alignment is none and result.reply == Reply {} }
-  claim if stars.size >= 2 {
-    spec sightings = stars.map(star => star.sighting)
+pub fn judge(setup: Setup, kept: Kept) -> Verdict {
+  spec sightings = kept.sightings()
+  claim if sightings.size < 2 { result.alignment is none and result.reply == Reply {} }
+  claim if sightings.size >= 2 {
     if pairing.refusal(setup.mount, setup.band, sightings) is not none {
       result.alignment is none and result.reply.refusal is not none and result.reply.text == ""
     } else {
       result.alignment is some(current)
         and align(setup.mount, setup.band, sightings) returns fitted
         and identical(current, fitted)
-        and result.reply == accepted(setup, stars.map(star => star.label), current)
+        and result.reply == accepted(setup, kept.names(), current)
     }
   }
 
   claim if result.alignment is some(current) { setup.band.holds_a_pair(current.sightings) }
 
-  if stars.size < 2 { return Verdict {} }
-  names = stars.map(star => star.label)
-  fitted = align(setup.mount, setup.band, stars.map(star => star.sighting)) catch refusal {
+  if kept.star_count() < 2 { return Verdict {} }
+  names = kept.names()
+  fitted = align(setup.mount, setup.band, kept.sightings()) catch refusal {
     return Verdict { reply: Reply { refusal: report.refusal(names, refusal, setup.band) } }
   }
 
