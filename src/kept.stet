@@ -22,9 +22,17 @@ pub fn Kept.new(limit: StarLimit) -> Kept { Kept { limit } }
 pub fn Kept.star_count(self) -> Int { @entries.count(entry => entry.star is not none) }
 
 // These two list the stars, oldest first.
-pub fn Kept.names(self) -> List<Text> { @entries.filter_map(entry => entry.star?.label) }
+pub fn Kept.names(self) -> List<Text> {
+  claim result == @entries.filter_map(entry => entry.star).map(star => star.label)
 
-pub fn Kept.sightings(self) -> List<Sighting> { @entries.filter_map(entry => entry.star?.sighting) }
+  @entries.filter_map(entry => entry.star?.label)
+}
+
+pub fn Kept.sightings(self) -> List<Sighting> {
+  claim result == @entries.filter_map(entry => entry.star).map(star => star.sighting)
+
+  @entries.filter_map(entry => entry.star?.sighting)
+}
 
 pub spec fn Entry.is_of(self, position: Position) -> Bool {
   @star is some(star)
